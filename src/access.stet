@@ -4,3 +4,9 @@
 pub const admin_role = 1
 
 pub type Job = dispatcher | foreman | crew
+pub type Action = record_yard
+
+pub table may(job: Job?, action: Action) -> Bool {
+  some(:dispatcher) or some(:foreman) | :record_yard => true
+  _                                   | _            => false
+}

@@ -1,6 +1,9 @@
 // These tests run the real server on a simulated network, disk and clock.
 import json
+import tasks
 import server/scenarios { Reply, TestClient, anonymous, as_user, kill, start }
+import ./helpers { layout_of, picture }
+import ./yard { Layout, Yard }
 
 fn with_server(scene: fn()) {
   scenarios.run(main, settings: ["ADMIN_NAME=admin", "ADMIN_PASSWORD=admin password"], scene)
@@ -27,5 +30,71 @@ test "only the admin adds people, and they outlast a crash" with scenarios {
     kill()
     start([])
     expect add_person(log_in("dora"), "eve", "foreman").status() == 403
+  })
+}
+
+data Team { dispatcher: TestClient, foreman: TestClient, crew: TestClient }
+
+fn hire(name: Str, job: Str) -> TestClient {
+  expect add_person(log_in("admin"), name, job).status() == 201
+  log_in(name)
+}
+
+fn hire_team() -> Team {
+  Team {
+    dispatcher: hire("dora", "dispatcher"),
+    foreman: hire("frank", "foreman"),
+    crew: hire("chris", "crew"),
+  }
+}
+
+fn yard_body(revision: Int, tracks: [(Int, Str)]) -> Text {
+  Layout { locomotive, tracks: listed } = layout_of(3, tracks)
+  json.object()
+    .put("revision", revision)
+    .put("locomotive", locomotive)
+    .put("tracks", listed)
+    .finish()
+}
+
+// Writes the yard in a reply as "locomotive: track|track".
+fn picture_in(reply: Reply) -> Text { picture(Yard.new(json.decode<Layout>(reply.body))) }
+
+test "the yard is recorded, read by everyone who works there, and outlasts a crash" with scenarios {
+  with_server(() => {
+    Team { dispatcher, crew, .. } = hire_team()
+    expect crew.get("/yard").body
+      == `{"revision":0,"locomotive":{"limit":0,"wagons":[]},"tracks":[]}`
+    expect crew.put("/yard", yard_body(0, [(3, "ab")])).status() == 403
+    expect dispatcher.put("/yard", yard_body(0, [(3, "ab"), (2, "c")])).int_at("revision") == 1
+
+    kill()
+    start([])
+    expect picture_in(crew.get("/yard")) == ": ab|c"
+    expect anonymous().get("/yard").status() == 401
+    expect dispatcher.put("/yard", crew.get("/yard").body).int_at("revision") == 2
+  })
+}
+
+test "a yard that can't be real is refused, with the reason" with scenarios {
+  with_server(() => {
+    dispatcher = hire("dora", "dispatcher")
+    twice = dispatcher.put("/yard", yard_body(0, [(3, "ab"), (2, "b")]))
+    expect twice.status() == 400 and twice.text_at("message") == "Wagon b is in two places."
+    expect dispatcher.put("/yard", yard_body(0, [(1, "ab")])).text_at("error") == "track_overfull"
+    expect dispatcher.get("/yard").int_at("revision") == 0
+  })
+}
+
+test "when two people record the same yard, the second is refused" with scenarios {
+  with_server(() => {
+    team = hire_team()
+    (people, contents) = ([team.dispatcher, team.foreman], ["ab", "cd"])
+    statuses = simulate(only: [], () => tasks.map_index(2, i => {
+      people[i].put("/yard", yard_body(0, [(3, contents[i])])).status()
+    }))
+
+    winner = statuses.find(200) else panic("both were refused")
+    expect statuses.has(409) and picture_in(team.crew.get("/yard")) == ": {contents[winner]}"
   })
 }

@@ -1,23 +1,39 @@
 // The stored data, and the rules that every change to it has to follow.
+import error
 import server/saved_state { Tx }
 import server/store
-import ./access { Job }
+import ./access { Action, Job }
+import ./shift { Shift }
 
 pub type State {
   pub jobs: store.Table<Text, Job> = store.Table(),  // by member id
+  pub shift: Shift = Shift.new(),
 }
 
 pub State is store.Tables
 
 pub const database = saved_state.Database<State>.new()
 
+fn State.allows(self, user_id: Str, action: Action) -> Bool {
+  access.may(@jobs.get(user_id), action)
+}
+
+pub fn State.permit(self, user_id: Str, action: Action) {
+  if not @allows(user_id, action) {
+    fail error.forbidden("That isn't your job.", code: "not_your_job")
+  }
+}
+
 pub State is saved_state.Stored {
   keeps_members = true
 
   fn rules(before: State, after: State, edit tx: Tx) {
-    State { jobs } = after  // A new field won't compile until it's listed here.
+    State { jobs, shift } = after  // A new field won't compile until it's listed here.
 
     by_admin = tx.role >= access.admin_role or jobs.all_changes(before.jobs, (_, _, _) => false)
     tx.guard_rule("only the admin gives out jobs", by_admin)
+
+    may_change_yard = shift.yard == before.shift.yard or before.allows(tx.user_id, :record_yard)
+    tx.guard_rule("only a dispatcher or a foreman records the yard", may_change_yard)
   }
 }

@@ -1,5 +1,6 @@
 // These tests break each rule in `State.rules` on purpose. The routes never do, so nothing else
 // would notice if a rule were weakened or removed.
+import ./helpers { yard_of }
 
 // Returns whether the rules let this member make the edit.
 fn is_allowed(before: State, user_id: Str, make_edit: fn(edit State)) -> Bool {
@@ -21,4 +22,13 @@ test "only the admin gives out jobs" {
   user_id = each("admin", "dispatcher", "foreman", "crew", "")
   is_promoted = is_allowed(staffed(), user_id, state => state.jobs.put("crew", :foreman))
   expect is_promoted == (user_id == "admin")
+}
+
+test "only a dispatcher or a foreman records the yard" {
+  user_id = each("admin", "dispatcher", "foreman", "crew", "")
+  is_recorded = is_allowed(staffed(), user_id, state => {
+    state.shift.record_yard(yard_of(1, [(1, "a")]), 0) catch _ { panic("it was refused") }
+  })
+
+  expect is_recorded == (user_id is "dispatcher" | "foreman")
 }

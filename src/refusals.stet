@@ -1,0 +1,36 @@
+// What a client is told when a request is refused. Each has a code and a message, as the server
+// library's own errors do.
+import error
+import json { Json }
+import server/http { Response }
+import ./shift { Refusal }
+import ./yard { BadLayout }
+
+pub fn error_for(refusal: Refusal) -> error.Error {
+  match refusal {
+    :yard_changed =>
+      error.conflict("The yard has changed. Read it, and try again.", code: "yard_changed")
+  }
+}
+
+data ErrorBody is Json { error: Text, message: Text }
+
+// An error.Error's message is logged, and so can't name what the client sent. This one isn't.
+fn bad_request(code: Str, message: Str) -> Response {
+  http.json(400, json.encode(ErrorBody { error: code, message }))
+}
+
+pub fn bad_layout(fault: BadLayout) -> Response {
+  match fault {
+    :too_many_tracks =>
+      bad_request("too_many_tracks", "A yard has at most {yard.max_tracks} tracks.")
+    :too_many_wagons =>
+      bad_request("too_many_wagons", "A yard has at most {yard.max_wagons} wagons.")
+    :locomotive_overloaded =>
+      bad_request("locomotive_overloaded", "The locomotive is over its limit.")
+    :track_overfull(name) => bad_request("track_overfull", "Track {name} is over its capacity.")
+    :track_listed_twice(name) => bad_request("track_listed_twice", "Track {name} is listed twice.")
+    :wagon_listed_twice(number) =>
+      bad_request("wagon_listed_twice", "Wagon {number} is in two places.")
+  }
+}

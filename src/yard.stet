@@ -1,0 +1,107 @@
+// The yard, and what a move does to it.
+//
+// Every list of wagons reads from the locomotive toward the buffer stop. So a track's first wagon
+// is at its open end, and the locomotive's last wagon is the first that it can leave behind.
+import json { Json }
+
+pub const max_tracks = 200
+pub const max_wagons = 10_000
+
+// A wagon's number, or the name of a track or a train.
+pub type Name = Text
+  where it.size <= 32 and not it.is_blank(), "must have 1 to 32 bytes, and not be blank"
+
+// How many wagons a track holds, or the locomotive may move at once.
+pub type Capacity = Int where 0 <= it <= 500
+
+pub data Track is Json { name: Name, capacity: Capacity, wagons: List<Name> = [] }
+pub data Locomotive is Json { limit: Capacity, wagons: List<Name> = [] }
+
+// What someone says that the yard looks like. Nothing has checked it yet.
+pub data Layout is Json { locomotive: Locomotive, tracks: List<Track> }
+
+pub type BadLayout =
+  | too_many_tracks
+  | too_many_wagons
+  | locomotive_overloaded
+  | track_overfull(Text)
+  | track_listed_twice(Text)
+  | wagon_listed_twice(Text)
+
+pub type Yard { pub readonly locomotive: Locomotive, pub readonly tracks: List<Track> }
+  claim @locomotive.wagons.size <= @locomotive.limit
+  claim every track in @tracks { track.wagons.size <= track.capacity }
+  claim every wagon: Name { places_of(wagon, @locomotive, @tracks) <= 1 }
+
+// How many places a wagon is in.
+pub spec fn places_of(wagon: Name, locomotive: Locomotive, tracks: [Track]) -> Int {
+  locomotive.wagons.count_of(wagon) + tracks.sum(track => track.wagons.count_of(wagon))
+}
+
+pub fn Yard.empty() -> Yard { Yard { locomotive: Locomotive { limit: 0 }, tracks: [] } }
+
+pub fn Yard.new(take layout: Layout) -> Yard {
+  claim if succeeds {
+    result.locomotive == (old layout).locomotive and result.tracks == (old layout).tracks
+  }
+
+  Layout { locomotive, tracks } = take layout
+  if tracks.size > max_tracks { fail BadLayout.too_many_tracks }
+  if locomotive.wagons.size > locomotive.limit { fail BadLayout.locomotive_overloaded }
+  if tracks.first_where(track => track.wagons.size > track.capacity) is some(track) {
+    fail BadLayout.track_overfull(track.name)
+  }
+
+  if first_repeat(tracks.map(track => track.name)) is some(name) {
+    fail BadLayout.track_listed_twice(name)
+  }
+
+  wagons = all_wagons(locomotive, tracks)
+  if wagons.size > max_wagons { fail BadLayout.too_many_wagons }
+  if first_repeat(wagons) is some(wagon) { fail BadLayout.wagon_listed_twice(wagon) }
+  Yard { locomotive, tracks }
+}
+
+pub fn all_wagons(locomotive: Locomotive, tracks: [Track]) -> List<Name> {
+  claim every wagon: Name {
+    result.count_of(wagon) == places_of(wagon, locomotive, tracks)
+  }
+
+  var wagons = copy locomotive.wagons
+  for at, track in tracks {
+    invariant every wagon: Name {
+      wagons.count_of(wagon) == places_of(wagon, locomotive, tracks[..at])
+    }
+
+    wagons.extend(track.wagons)
+  }
+
+  wagons
+}
+
+// Returns the first name that comes a second time.
+pub fn first_repeat(names: [Name]) -> Text? {
+  claim if result is none {
+    every name: Name { names.count_of(name) <= 1 }
+  }
+
+  var seen = Set<Text>()
+  for at, name in names {
+    invariant every other: Name { names[..at].count_of(other) == Int(seen.has(other)) }
+
+    if seen.has(name) { return name }
+    seen.add(name)
+  }
+
+  none
+}
+
+// A yard is saved as its layout, and is checked again when that's read.
+pub Yard is StandIn {
+  fn stand_in(self) -> Layout { Layout { locomotive: @locomotive, tracks: @tracks } }
+  fn from_stand_in(take layout: Layout) -> Yard? {
+    Yard.new(layout) catch _ { return none }
+  }
+}
+
+pub Yard is Equal
