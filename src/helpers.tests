@@ -1,5 +1,5 @@
 // Yards for tests, in which each wagon's number is one letter.
-import ./yard { Capacity, Layout, Locomotive, Name, Track, Yard }
+import ./yard { Capacity, Layout, Locomotive, Move, Name, Track, Yard }
 
 pub fn wagons(letters: Str) -> List<Name> { letters.char_list().map(letter => Name("{letter}")) }
 
@@ -22,3 +22,6 @@ pub fn picture(yard: Yard) -> Text {
   tracks = yard.tracks.map(track => track.wagons.join(""))
   "{yard.locomotive.wagons.join("")}: {tracks.join("|")}"
 }
+
+pub fn pull(track: Size, count: Size) -> Move { Move { direction: :pull, track, count } }
+pub fn push(track: Size, count: Size) -> Move { Move { direction: :push, track, count } }

@@ -96,6 +96,97 @@ pub fn first_repeat(names: [Name]) -> Text? {
   none
 }
 
+// A pull couples wagons from a track's open end to the locomotive, and a push leaves some there.
+pub type Direction = pull | push
+
+// `track` is a position in the yard's list of tracks.
+pub data Move { direction: Direction, track: Size, count: Size }
+
+pub type IllegalMove = no_such_track | no_wagons | too_few_wagons | over_limit | overfills_track
+
+// Where the wagons stand, for claims.
+pub spec data Position { coupled: List<Name>, tracks: List<List<Name>> }
+
+pub spec fn Yard.position(self) -> Position {
+  Position { coupled: @locomotive.wagons, tracks: @tracks.map(track => track.wagons) }
+}
+
+// While the locomotive is on a track, its wagons and the track's form one line. A move only changes
+// where that line is uncoupled, so no wagon can get past another.
+pub spec fn moved(before: Position, move: Move) -> Position {
+  if move.track >= before.tracks.size { return before }
+  line = before.coupled + before.tracks[move.track]
+  cut = before.coupled.size + if move.direction is :pull { Int(move.count) } else { -move.count }
+  if cut < 0 or cut > line.size { return before }
+  Position { coupled: line[..cut], tracks: before.tracks.with_item_at(move.track, line[cut..]) }
+}
+
+pub spec fn replayed(start: Position, moves: [Move]) -> Position {
+  last = moves.last() else return start
+  moved(replayed(start, moves[..moves.size - 1]), last)
+}
+
+spec fn Yard.allows(self, move: Move) -> Bool {
+  if move.track >= @tracks.size or move.count == 0 { return false }
+  change = if move.direction is :pull { Int(move.count) } else { -move.count }
+  track = @tracks[move.track]
+  0 <= @locomotive.wagons.size + change <= @locomotive.limit
+    and 0 <= track.wagons.size - change <= track.capacity
+}
+
+// The two have the same tracks, limits and wagons, wherever those stand.
+pub spec fn Yard.is_rearranged(self, other: Yard) -> Bool {
+  @locomotive.limit == other.locomotive.limit
+    and @tracks.size == other.tracks.size
+    and (every at, track in @tracks {
+      track.name == other.tracks[at].name and track.capacity == other.tracks[at].capacity
+    })
+    and every wagon: Name {
+      places_of(wagon, @locomotive, @tracks) == places_of(wagon, other.locomotive, other.tracks)
+    }
+}
+
+pub fn Yard.apply(edit self, move: Move) {
+  claim succeeds == (old self).allows(move)
+  claim if succeeds { @position() == moved((old self).position(), move) } else { self == old self }
+  claim @is_rearranged(old self)
+
+  if move.track >= @tracks.size { fail IllegalMove.no_such_track }
+  if move.count == 0 { fail IllegalMove.no_wagons }
+  edit track = @tracks[move.track]
+  edit coupled = @locomotive.wagons
+  match move.direction {
+    :pull => {
+      if move.count > track.wagons.size { fail IllegalMove.too_few_wagons }
+      if move.count > @locomotive.limit - coupled.size { fail IllegalMove.over_limit }
+      behind = track.wagons.split_off(move.count)
+      coupled.append(replace(edit track.wagons, behind))
+    }
+    :push => {
+      if move.count > coupled.size { fail IllegalMove.too_few_wagons }
+      if move.count > track.capacity - track.wagons.size { fail IllegalMove.overfills_track }
+      left = coupled.split_off(coupled.size - move.count)
+      behind = replace(edit track.wagons, left)
+      track.wagons.append(behind)
+    }
+  }
+}
+
+// Returns the yard as these moves leave it, or fails at the first that can't be made.
+pub fn Yard.after(self, moves: [Move]) -> Yard {
+  claim if succeeds { result.position() == replayed(@position(), moves) }
+  claim if succeeds { result.is_rearranged(self) }
+
+  var yard = copy self
+  for done, move in moves {
+    invariant yard.position() == replayed(@position(), moves[..done]) and yard.is_rearranged(self)
+
+    yard.apply(move)
+  }
+
+  yard
+}
+
 // A yard is saved as its layout, and is checked again when that's read.
 pub Yard is StandIn {
   fn stand_in(self) -> Layout { Layout { locomotive: @locomotive, tracks: @tracks } }

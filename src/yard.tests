@@ -1,4 +1,4 @@
-import ./helpers { layout_of, picture, yard_of }
+import ./helpers { layout_of, picture, pull, push, yard_of }
 
 test "a yard may be full to its limits" {
   expect picture(yard_of(1, [(2, "ab"), (0, ""), (3, "c")], coupled: "d")) == "d: ab||c"
@@ -28,4 +28,22 @@ test "a yard has at most 200 tracks and 10,000 wagons" {
   expect Yard.new(layout) fails :too_many_wagons
   layout.tracks.push(Track { name: "one more", capacity: 1 })
   expect Yard.new(layout) fails :too_many_tracks
+}
+
+test "wagons come off the open end, and keep their order" {
+  yard = yard_of(3, [(4, "abc"), (4, "de")])
+  expect picture(yard.after([pull(0, 2)])) == "ab: c|de"
+  expect picture(yard.after([pull(0, 2), push(1, 2)])) == ": c|abde"
+  expect picture(yard.after([pull(0, 2), pull(1, 1)])) == "abd: c|e"
+  expect picture(yard.after([pull(0, 2), pull(1, 1), push(0, 2)])) == "a: bdc|e"
+}
+
+test "a move that can't be made is refused" {
+  yard = yard_of(3, [(4, "abc"), (2, "d")], coupled: "ef")
+  expect yard.after([pull(2, 1)]) fails :no_such_track
+  expect yard.after([pull(0, 0)]) fails :no_wagons
+  expect yard.after([pull(0, 2)]) fails :over_limit
+  expect yard.after([pull(1, 2)]) fails :too_few_wagons
+  expect yard.after([push(0, 3)]) fails :too_few_wagons
+  expect yard.after([push(1, 2)]) fails :overfills_track
 }
