@@ -1,4 +1,5 @@
 // Yards for tests, in which each wagon's number is one letter.
+import ./trains { Train }
 import ./yard { Capacity, Layout, Locomotive, Move, Name, Track, Yard }
 
 pub fn wagons(letters: Str) -> List<Name> { letters.char_list().map(letter => Name("{letter}")) }
@@ -25,3 +26,8 @@ pub fn picture(yard: Yard) -> Text {
 
 pub fn pull(track: Size, count: Size) -> Move { Move { direction: :pull, track, count } }
 pub fn push(track: Size, count: Size) -> Move { Move { direction: :push, track, count } }
+
+// The train is named after its wagons.
+pub fn train(track: Int, letters: Str) -> Train {
+  Train { name: letters, track: "{track}", wagons: wagons(letters) }
+}

@@ -12,13 +12,17 @@ import server/saved_state
 import ./access
 import ./accounts
 import ./state { database }
+import ./train_routes
 import ./yard_routes
 
 fn add_routes(edit router: http.Router<Text>) {
   accounts.add_routes(edit router)
 
   // The largest yard takes about 400 KB to write down.
-  router.with(http.Options { max_body: 2_000_000 }, group => { yard_routes.add_routes(edit group) })
+  router.with(http.Options { max_body: 2_000_000 }, group => {
+    yard_routes.add_routes(edit group)
+    train_routes.add_routes(edit group)
+  })
 
   router.health("/healthz", () => true)
 }

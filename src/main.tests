@@ -2,7 +2,8 @@
 import json
 import tasks
 import server/scenarios { Reply, TestClient, anonymous, as_user, kill, start }
-import ./helpers { layout_of, picture }
+import ./helpers { layout_of, picture, train }
+import ./trains { Train }
 import ./yard { Layout, Yard }
 
 fn with_server(scene: fn()) {
@@ -96,5 +97,41 @@ test "when two people record the same yard, the second is refused" with scenario
 
     winner = statuses.find(200) else panic("both were refused")
     expect statuses.has(409) and picture_in(team.crew.get("/yard")) == ": {contents[winner]}"
+  })
+}
+
+fn trains_body(trains: List<Train>) -> Text { json.object().put("trains", trains).finish() }
+
+fn statuses_in(reply: Reply) -> List<Text> {
+  List.filled_by(reply.int_at("trains.size"), at => reply.text_at("trains.{at}.status"))
+}
+
+test "an uploaded list is checked against the yard, and again when the yard changes"
+    with scenarios {
+  with_server(() => {
+    Team { dispatcher, foreman, crew } = hire_team()
+    expect dispatcher.put("/yard", yard_body(0, [(3, "ab"), (3, "c"), (3, "")])).status() == 200
+    list = trains_body([train(0, "ba"), train(1, "c"), train(2, "x")])
+    expect foreman.put("/trains", list).status() == 403
+
+    checked = dispatcher.put("/trains", list)
+    expect statuses_in(checked) == ["waiting", "ready", "no_plan"]
+    expect checked.json_at("trains.2.problems") == `[{"kind":"unknown_wagon","wagon":"x"}]`
+
+    expect dispatcher.put("/yard", yard_body(1, [(3, "ab"), (3, "xc"), (3, "")])).status() == 200
+    expect statuses_in(crew.get("/trains")) == ["waiting", "waiting", "waiting"]
+  })
+}
+
+test "a malformed list is refused whole" with scenarios {
+  with_server(() => {
+    dispatcher = hire("dora", "dispatcher")
+    twice = trains_body([train(0, "a"), train(1, "a")])
+    expect dispatcher.put("/trains", twice).text_at("error") == "train_listed_twice"
+    many = trains_body(List.filled_by(201, at => train(0, "{at}")))
+    expect dispatcher.put("/trains", many).text_at("error") == "too_many_trains"
+    empty = `{"trains":[{"name":"T1","track":"0","wagons":[]}]}`
+    expect dispatcher.put("/trains", empty).text_at("field") == "trains[0].wagons"
+    expect dispatcher.get("/trains").body == `{"trains":[]}`
   })
 }

@@ -4,12 +4,17 @@ import error
 import json { Json }
 import server/http { Response }
 import ./shift { Refusal }
+import ./trains
 import ./yard { BadLayout }
 
 pub fn error_for(refusal: Refusal) -> error.Error {
   match refusal {
     :yard_changed =>
       error.conflict("The yard has changed. Read it, and try again.", code: "yard_changed")
+    :too_many_trains =>
+      error.bad_request("A list has at most {trains.max_trains} trains.", code: "too_many_trains")
+    :train_listed_twice =>
+      error.bad_request("Two trains have the same name.", code: "train_listed_twice")
   }
 }
 

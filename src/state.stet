@@ -35,5 +35,9 @@ pub State is saved_state.Stored {
 
     may_change_yard = shift.yard == before.shift.yard or before.allows(tx.user_id, :record_yard)
     tx.guard_rule("only a dispatcher or a foreman records the yard", may_change_yard)
+
+    may_change_trains =
+      shift.trains == before.shift.trains or before.allows(tx.user_id, :list_trains)
+    tx.guard_rule("only a dispatcher lists the trains", may_change_trains)
   }
 }

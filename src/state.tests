@@ -1,6 +1,6 @@
 // These tests break each rule in `State.rules` on purpose. The routes never do, so nothing else
 // would notice if a rule were weakened or removed.
-import ./helpers { yard_of }
+import ./helpers { train, yard_of }
 
 // Returns whether the rules let this member make the edit.
 fn is_allowed(before: State, user_id: Str, make_edit: fn(edit State)) -> Bool {
@@ -31,4 +31,13 @@ test "only a dispatcher or a foreman records the yard" {
   })
 
   expect is_recorded == (user_id is "dispatcher" | "foreman")
+}
+
+test "only a dispatcher lists the trains" {
+  user_id = each("admin", "dispatcher", "foreman", "crew", "")
+  is_listed = is_allowed(staffed(), user_id, state => {
+    state.shift.list_trains([train(0, "a")]) catch _ { panic("it was refused") }
+  })
+
+  expect is_listed == (user_id == "dispatcher")
 }
