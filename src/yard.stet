@@ -176,10 +176,15 @@ pub fn Yard.apply(edit self, move: Move) {
 pub fn Yard.after(self, moves: [Move]) -> Yard {
   claim if succeeds { result.position() == replayed(@position(), moves) }
   claim if succeeds { result.is_rearranged(self) }
+  claim if succeeds {
+    every move in moves { move.track < @tracks.size }
+  }
 
   var yard = copy self
   for done, move in moves {
     invariant yard.position() == replayed(@position(), moves[..done]) and yard.is_rearranged(self)
+
+    invariant every made in moves[..done] { made.track < @tracks.size }
 
     yard.apply(move)
   }

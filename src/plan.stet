@@ -1,0 +1,87 @@
+// A checked plan. Whatever the planner proposes becomes a Plan only by being replayed here, so
+// nothing that's shown or accepted rests on the planner's being right.
+import ./trains { Problem, Train }
+import ./yard { Move, Position, Yard, replayed }
+
+// What the planner proposes. It has a list of problems for each train, which is empty if the moves
+// assemble that train.
+pub data Draft {
+  start: Yard,
+  trains: List<Train>,
+  moves: List<Move>,
+  problems: List<List<Problem>>,
+}
+
+pub type BadDraft = illegal_move | train_left_out | train_not_assembled
+
+pub type Plan {
+  pub readonly start: Yard,
+  pub readonly trains: List<Train>,
+  pub readonly moves: List<Move>,
+  pub readonly problems: List<List<Problem>>,
+}
+  claim @problems.size == @trains.size
+  claim every move in @moves { move.track < @start.tracks.size }
+
+  // Each train is either reported, or stands complete at the end.
+  claim every at, train in @trains {
+    not @problems[at].is_empty() or stands_at(train, @start, replayed(@start.position(), @moves))
+  }
+
+spec fn stands_at(train: Train, yard: Yard, position: Position) -> Bool {
+  any at, track in yard.tracks {
+    track.name == train.track and position.tracks.get(at) == some(train.wagons)
+  }
+}
+
+pub fn Plan.new(take draft: Draft) -> Plan {
+  Draft { start, trains, moves, problems } = take draft
+  end = start.after(moves) catch _ { fail BadDraft.illegal_move }
+  if problems.size != trains.size { fail BadDraft.train_left_out }
+  for at, train in trains {
+    if problems[at].is_empty() and not train.stands_in(end) { fail BadDraft.train_not_assembled }
+  }
+
+  Plan { start, trains, moves, problems }
+}
+
+// Returns the yard once the first `done` moves have been made.
+pub fn Plan.yard_after(self, done: Size) -> Yard {
+  require done <= @moves.size
+  claim result.position() == replayed(@start.position(), @moves[..done])
+  claim result.is_rearranged(@start)
+
+  @start.after(@moves[..done]) catch _ { panic("Plan.new has made these moves") }
+}
+
+// Returns how many moves have to be made before a train is ready, or none if it has no plan.
+pub fn Plan.ready_after(self, train_at: Size) -> Size? {
+  require train_at < @trains.size
+  claim (result is none) == not @problems[train_at].is_empty()
+  claim if result is some(done) { @leaves_alone(@trains[train_at], done) }
+
+  if not @problems[train_at].is_empty() { return none }
+  track = @trains[train_at].track
+  last = @moves.find_last_where(move => @start.tracks[move.track].name == track) else return 0
+  last + 1
+}
+
+// No move after the first `done` is on the train's track.
+pub spec fn Plan.leaves_alone(self, train: Train, done: Int) -> Bool {
+  every at, move in @moves {
+    at < done or @start.tracks.get(move.track)?.name != some(train.track)
+  }
+}
+
+// A plan is saved as its draft, and is checked again when that's read.
+pub Plan is StandIn {
+  fn stand_in(self) -> Draft {
+    Draft { start: @start, trains: @trains, moves: @moves, problems: @problems }
+  }
+
+  fn from_stand_in(take draft: Draft) -> Plan? {
+    Plan.new(draft) catch _ { return none }
+  }
+}
+
+pub Plan is Equal

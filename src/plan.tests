@@ -1,0 +1,32 @@
+import ./helpers { picture, pull, push, train, yard_of }
+
+// It assembles "ba" on track 1 and "c" on track 2. "d" already stands, and "x" has no plan.
+fn draft() -> Draft {
+  Draft {
+    start: yard_of(2, [(3, "abc"), (2, ""), (2, ""), (1, "d")]),
+    trains: [train(1, "ba"), train(2, "c"), train(3, "d"), train(0, "x")],
+    moves: [pull(0, 1), push(1, 1), pull(0, 2), push(2, 1), push(1, 1)],
+    problems: [[], [], [], [Problem { kind: :unknown_wagon, wagon: "x" }]],
+  }
+}
+
+test "a plan gives the yard after each move" {
+  plan = Plan.new(draft())
+  expect picture(plan.yard_after(0)) == ": abc|||d"
+  expect picture(plan.yard_after(3)) == "bc: |a||d"
+  expect picture(plan.yard_after(5)) == ": |ba|c|d"
+}
+
+test "a train is ready after the last move on its track" {
+  plan = Plan.new(draft())
+  expect plan.ready_after(0) == 5 and plan.ready_after(1) == 4 and plan.ready_after(2) == 0
+  expect plan.ready_after(3) is none
+}
+
+test "a draft that's wrong doesn't become a plan" {
+  good = draft()
+  expect Plan.new(Draft { ..good, moves: [pull(0, 3)] }) fails :illegal_move
+  expect Plan.new(Draft { ..good, moves: good.moves[..4] }) fails :train_not_assembled
+  expect Plan.new(Draft { ..good, problems: [[], [], [], []] }) fails :train_not_assembled
+  expect Plan.new(Draft { ..good, problems: [[], [], []] }) fails :train_left_out
+}
