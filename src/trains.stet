@@ -21,6 +21,10 @@ pub type ProblemKind =
   | unknown_wagon
   | wagon_listed_twice
   | wagon_taken
+  // Only the planner finds the rest.
+  | no_room_for_other_wagons
+  | no_moves_found
+  | plan_too_long
 
 // A reason why a train has no plan. `taken_by` is the train that has the track or the wagon.
 pub data Problem is Json { kind: ProblemKind, wagon: Name? = none, taken_by: Name? = none }

@@ -1,0 +1,94 @@
+// Assembles a train as a shunter would: clear its track, and then dig out each wagon in turn.
+//
+// A function here that returns false has run out of room, and leaves the sketch part-way.
+import ./sketch { Goal, Sketch, Turn }
+
+// No crew could work through more, and it bounds the time that a hopeless train takes.
+const max_moves_per_train = 5_000
+
+internal fn assemble(edit sketch: Sketch, goal: Goal) -> Bool {
+  give_up_at = sketch.moves.size + max_moves_per_train
+  while sketch.moves.size < give_up_at {
+    if not clear(edit sketch, goal) { return false }
+    placed = sketch.placed(goal)
+    if placed == goal.size { return true }
+    if not fetch(edit sketch, goal.turn_at(placed), [goal.track]) { return false }
+    sketch.push(goal.track, 1)
+  }
+
+  false
+}
+
+// Takes away whatever stands in front of the wagons that are in place.
+fn clear(edit sketch: Sketch, goal: Goal) -> Bool {
+  placed = sketch.placed(goal)
+  in_front = sketch.sidings[goal.track].wagons.size - placed
+  pull_through(edit sketch, goal.track, in_front, 0, goal.turn_at(placed), [])
+}
+
+// Makes `wagon` the last on the locomotive, and leaves nothing on the tracks in `keep_off`.
+fn fetch(edit sketch: Sketch, wagon: Turn, keep_off: [Size]) -> Bool {
+  if sketch.coupled.find(wagon) is some(at) {
+    return set_down(edit sketch, sketch.coupled.size - at - 1, wagon, keep_off)
+  }
+
+  (track, behind) = sketch.find(wagon) else panic("a wanted wagon is nowhere in the sketch")
+  cut = sketch.sidings[track].wagons[behind..]
+  var in_order = 1
+  while in_order < min(cut.size, sketch.limit) and cut[in_order] == wagon + in_order {
+    in_order += 1
+  }
+
+  pull_through(edit sketch, track, cut.size, in_order, wagon, keep_off)
+}
+
+// Takes `count` wagons off a track, and sets down as many as it must to make room for them. The
+// last `together` stay coupled. `next` is the next wagon to be put in place.
+fn pull_through(
+  edit sketch: Sketch,
+  track: Size,
+  count: Size,
+  together: Size,
+  next: Turn,
+  keep_off: [Size],
+) -> Bool {
+  var left = count
+  while left > sketch.room_on_locomotive() {
+    if left > sketch.limit and sketch.room_on_locomotive() > 0 {
+      pulled = min(left - together, sketch.room_on_locomotive())
+      sketch.pull(track, pulled)
+      left -= pulled
+    } else if not set_down_once(edit sketch, sketch.coupled.size, next, keep_off + [track]) {
+      return false
+    }
+  }
+
+  sketch.pull(track, left)
+  true
+}
+
+// Leaves the locomotive's last `count` wagons wherever they're least in the way.
+internal fn set_down(edit sketch: Sketch, count: Size, next: Turn, keep_off: [Size]) -> Bool {
+  kept = sketch.coupled.size - count
+  while sketch.coupled.size > kept {
+    if not set_down_once(edit sketch, sketch.coupled.size - kept, next, keep_off) { return false }
+  }
+
+  true
+}
+
+// Leaves up to `count` wagons in one push. A track that's needed now is the last resort. Of the
+// others it prefers one that takes them all, and then the one that's needed latest.
+fn set_down_once(edit sketch: Sketch, count: Size, next: Turn, keep_off: [Size]) -> Bool {
+  var choices = List<(Bool, Int, Turn, Size)>()
+  for track, siding in sketch.sidings {
+    taken = min(count, siding.room())
+    if taken == 0 or keep_off.has(track) { continue }
+    needed_at = min(siding.wanted_from, siding.wagons.min() else siding.wanted_from)
+    choices.push((needed_at > next, taken, needed_at, track))
+  }
+
+  (_, taken, _, track) = choices.max() else return false
+  sketch.push(track, taken)
+  true
+}

@@ -1,0 +1,77 @@
+// Finds the moves that assemble the wanted trains. Nothing in this folder is trusted, since
+// `Plan.new` replays what it proposes.
+import ../plan { Draft, Plan }
+import ../trains { Problem, ProblemKind, Train, check_trains }
+import ../yard { Name, Yard }
+import ./digging
+import ./sketch { Goal, Siding, Sketch, Turn, unwanted }
+
+// Once a plan is this long, the trains that remain have to wait for the next.
+const max_moves = 50_000
+
+pub fn make_plan(yard: Yard, trains: [Train]) -> Plan {
+  var problems = check_trains(trains, yard)
+  (start, goals) = sketch_of(yard, trains, problems)
+  var sketch = copy start
+  for at, goal in goals {
+    if add_train(edit sketch, goal) is some(kind) {
+      problems[at].push(Problem { kind })
+      forget(edit sketch, goal)
+    }
+  }
+
+  // `has_room_for_the_rest` has seen to it that this only fails if it would have at the start.
+  _ = digging.set_down(edit sketch, sketch.coupled.size, 0, [])
+  Plan.new(Draft { start: yard, trains, moves: sketch.moves, problems }) catch fault {
+    panic("the planner made a bad draft: {fault}")
+  }
+}
+
+// Also returns a goal for each train that's to be assembled, by its position in the list.
+fn sketch_of(yard: Yard, trains: [Train], problems: [List<Problem>]) -> (Sketch, Map<Size, Goal>) {
+  var sidings = yard.tracks.map(track => Siding { wagons: [], capacity: track.capacity })
+  var turns = Map<Name, Turn>(), goals = Map<Size, Goal>()
+  for at, train in trains {
+    if not problems[at].is_empty() { continue }
+    track = yard.tracks.find_where(track => track.name == train.track)
+      else panic("the train passed its check")
+    if train.stands_in(yard) {
+      sidings[track].is_closed = true
+    } else {
+      goals[at] = Goal { track, first: Turn(turns.size), size: train.wagons.size }
+      sidings[track].wanted_from = Turn(turns.size)
+      for _, wagon in reverse train.wagons { turns[wagon] = Turn(turns.size) }
+    }
+  }
+
+  for at, track in yard.tracks {
+    sidings[at].wagons = track.wagons.map(wagon => turns.get(wagon) else unwanted).reversed()
+  }
+
+  coupled = yard.locomotive.wagons.map(wagon => turns.get(wagon) else unwanted)
+  (Sketch { sidings, coupled, limit: yard.locomotive.limit }, goals)
+}
+
+// Adds the moves for one train, or else changes nothing and says why.
+fn add_train(edit sketch: Sketch, goal: Goal) -> ProblemKind? {
+  if not has_room_for_the_rest(sketch, goal) { return :no_room_for_other_wagons }
+  if sketch.moves.size >= max_moves { return :plan_too_long }
+
+  var attempt = copy sketch
+  if not digging.assemble(edit attempt, goal) { return :no_moves_found }
+  sketch = attempt
+  sketch.sidings[goal.track].is_closed = true
+  none
+}
+
+// Whether the locomotive could end up empty, once this train's track is closed too.
+fn has_room_for_the_rest(sketch: Sketch, goal: Goal) -> Bool {
+  wasted = sketch.sidings[goal.track].capacity - goal.size
+  sketch.sidings.sum(siding => siding.room()) - wasted >= sketch.coupled.size
+}
+
+// Frees the track and the wagons of a train that has no plan.
+fn forget(edit sketch: Sketch, goal: Goal) {
+  sketch.sidings[goal.track].wanted_from = unwanted
+  sketch.relabel(turn => if goal.first <= turn < goal.turn_at(goal.size) { unwanted } else { turn })
+}

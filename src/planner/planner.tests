@@ -1,0 +1,91 @@
+import random
+import ../helpers { picture, pull, push, train, yard_of }
+import ../yard { Layout, Locomotive, Track }
+
+fn kinds(plan: Plan) -> List<List<ProblemKind>> {
+  plan.problems.map(problems => problems.map(problem => problem.kind))
+}
+
+fn end_of(plan: Plan) -> Yard { plan.yard_after(plan.moves.size) }
+
+test "wagons that are already in order move together" {
+  plan = make_plan(yard_of(3, [(4, "abcd"), (4, "")]), [train(1, "abc")])
+  expect plan.moves == [pull(0, 3), push(1, 3)]
+}
+
+test "a cut that's too long for the locomotive moves in parts" {
+  plan = make_plan(yard_of(2, [(4, "abcd"), (4, ""), (4, "")]), [train(1, "abcd")])
+  expect kinds(plan) == [[]] and picture(end_of(plan)) == ": |abcd|"
+}
+
+test "a train is sorted on the track where it stands" {
+  plan = make_plan(yard_of(3, [(4, "abcd"), (4, ""), (4, "")]), [train(0, "cadb")])
+  expect kinds(plan) == [[]] and picture(end_of(plan)) == ": cadb||"
+}
+
+test "a plan starts from a loaded locomotive, and leaves it empty" {
+  plan = make_plan(yard_of(3, [(4, "a"), (4, "")], coupled: "bx"), [train(1, "ab")])
+  expect picture(end_of(plan)) == ": x|ab"
+}
+
+test "a train that already stands isn't touched, even to make room" {
+  plan = make_plan(yard_of(1, [(2, "ab"), (9, "c"), (1, "")]), [train(2, "b"), train(1, "c")])
+  expect kinds(plan) == [[:no_moves_found], []] and plan.moves == []
+}
+
+test "a train that has no plan costs no moves, and doesn't hold up the others" {
+  yard = yard_of(1, [(4, "abcd"), (1, ""), (1, "")])
+  plan = make_plan(yard, [train(1, "d"), train(0, "x"), train(2, "a")])
+  expect kinds(plan) == [[:no_moves_found], [:unknown_wagon], []]
+  expect plan.moves == [pull(0, 1), push(2, 1)]
+}
+
+test "a train isn't planned if it would leave a wagon nowhere to stand" {
+  plan = make_plan(yard_of(3, [(3, "abc"), (3, "")]), [train(1, "a"), train(0, "b")])
+  expect kinds(plan) == [[], [:no_room_for_other_wagons]]
+}
+
+test "a yard with no locomotive gets no moves" {
+  expect kinds(make_plan(yard_of(0, [(1, "a"), (1, "")]), [train(1, "a")])) == [[:no_moves_found]]
+  expect make_plan(Yard.empty(), []).moves == []
+}
+
+data Day { yard: Yard, trains: List<Train> }
+
+// Scatters the wagons over equal tracks, and draws `train_count` trains of `train_size` from them.
+fn random_day(
+  seed: u64,
+  limit: Int,
+  tracks: Int,
+  capacity: Int,
+  wagon_count: Int,
+  train_count: Int,
+  train_size: Int,
+) -> Day {
+  var rng = random.new(seed)
+  var layout = Layout {
+    locomotive: Locomotive { limit },
+    tracks: List.filled_by(tracks, at => Track { name: "{at}", capacity }),
+  }
+
+  var places = List.filled_by(tracks * capacity, at => at / capacity)
+  var wagons = List.filled_by(wagon_count, at => Name("w{at}"))
+  rng.shuffle(edit places)
+  for at, wagon in wagons { layout.tracks[places[at]].wagons.push(wagon) }
+  rng.shuffle(edit wagons)
+  trains = List.filled_by(train_count, at => Train {
+    name: "T{at}",
+    track: "{at}",
+    wagons: copy wagons[at * train_size..(at + 1) * train_size],
+  })
+
+  Day { yard: Yard.new(layout), trains }
+}
+
+test "every train is assembled, in order, in a yard that has room" (seed: u64) {
+  Day { yard, trains } = random_day(seed, Int(seed % 12) + 1, 8, 15, 60, 3, 12)
+  plan = make_plan(yard, trains)
+  expect trains.all(train => train.stands_in(end_of(plan))) and kinds(plan) == [[], [], []]
+  expect [0, 1, 2].filter_map(at => plan.ready_after(at)).is_sorted()
+  expect end_of(plan).locomotive.wagons.is_empty()
+}
