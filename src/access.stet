@@ -4,10 +4,10 @@
 pub const admin_role = 1
 
 pub type Job = dispatcher | foreman | crew
-pub type Action = record_yard | list_trains
+pub type Action = record_yard | list_trains | make_plan
 
 pub table may(job: Job?, action: Action) -> Bool {
-  some(:dispatcher) or some(:foreman) | :record_yard => true
-  some(:dispatcher)                   | :list_trains => true
-  _                                   | _            => false
+  some(:dispatcher) or some(:foreman) | :record_yard or :make_plan => true
+  some(:dispatcher)                   | :list_trains               => true
+  _                                   | _                          => false
 }

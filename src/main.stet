@@ -11,6 +11,7 @@ import server/members
 import server/saved_state
 import ./access
 import ./accounts
+import ./plan_routes
 import ./state { database }
 import ./train_routes
 import ./yard_routes
@@ -24,6 +25,7 @@ fn add_routes(edit router: http.Router<Text>) {
     train_routes.add_routes(edit group)
   })
 
+  router.with(http.Options { cpu: 30s }, group => plan_routes.add_routes(edit group))
   router.health("/healthz", () => true)
 }
 

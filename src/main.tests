@@ -135,3 +135,47 @@ test "a malformed list is refused whole" with scenarios {
     expect dispatcher.get("/trains").body == `{"trains":[]}`
   })
 }
+
+// Records a yard in which "ba" can be assembled and "x" can't, and returns the plan's address.
+fn propose(dispatcher: TestClient) -> Text {
+  revision = dispatcher.get("/yard").int_at("revision")
+  expect dispatcher.put("/yard", yard_body(revision, [(3, "abc"), (3, ""), (3, "")])).status()
+    == 200
+  expect dispatcher.put("/trains", trains_body([train(1, "ba"), train(2, "x")])).status() == 200
+  "/plans/{dispatcher.post("/plans", "").text_at("id")}"
+}
+
+test "a plan lists its moves, and reports a train that it leaves out" with scenarios {
+  with_server(() => {
+    Team { dispatcher, foreman, crew } = hire_team()
+    expect foreman.get("/plans/latest").status() == 404
+    address = propose(dispatcher)
+    expect crew.post("/plans", "").status() == 403
+
+    kill()
+    start([])
+    plan = foreman.get(address)
+    expect plan.body == foreman.get("/plans/latest").body
+    expect plan.json_at("planned") == `[{"name":"ba","track":"1","ready_after_move":4}]`
+    expect plan.json_at("unplanned")
+      == `[{"name":"x","problems":[{"kind":"unknown_wagon","wagon":"x"}]}]`
+    expect plan.json_at("moves.0") == `{"number":1,"direction":"pull","track":"0","count":1}`
+    expect statuses_in(foreman.get("/trains")) == ["waiting", "no_plan"]
+  })
+}
+
+test "the foreman sees the yard after each move, while the real one stays put" with scenarios {
+  with_server(() => {
+    Team { dispatcher, foreman, .. } = hire_team()
+    address = propose(dispatcher)
+    steps = List.filled_by(5, number => foreman.get("{address}/moves/{number}"))
+    expect steps.map(step => picture_in(step))
+      == [": abc||", "a: bc||", ": bc|a|", "b: c|a|", ": c|ba|"]
+    expect steps.map(step => step.json_at("moved_wagons"))
+      == ["[]", `["a"]`, `["a"]`, `["b"]`, `["b"]`]
+    expect steps.map(step => step.json_at("ready_trains")) == ["[]", "[]", "[]", "[]", `["ba"]`]
+    expect foreman.get("{address}/moves/5").status() == 404
+    expect foreman.get("{address}/moves/-1").status() == 404
+    expect picture_in(foreman.get("/yard")) == ": abc||"
+  })
+}

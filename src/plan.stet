@@ -66,6 +66,19 @@ pub fn Plan.ready_after(self, train_at: Size) -> Size? {
   last + 1
 }
 
+// Whether a train is ready in `yard`, which is how the first `done` moves leave it. One that only
+// happens to stand there, with no plan or with moves still to come on its track, isn't.
+pub fn Plan.is_ready(self, train_at: Size, done: Size, yard: Yard) -> Bool {
+  require train_at < @trains.size
+  claim if result {
+    @problems[train_at].is_empty()
+      and @trains[train_at].stands_in(yard)
+      and @leaves_alone(@trains[train_at], done)
+  }
+
+  @ready_after(train_at) is some(needed) and needed <= done and @trains[train_at].stands_in(yard)
+}
+
 // No move after the first `done` is on the train's track.
 pub spec fn Plan.leaves_alone(self, train: Train, done: Int) -> Bool {
   every at, move in @moves {

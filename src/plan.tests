@@ -30,3 +30,15 @@ test "a draft that's wrong doesn't become a plan" {
   expect Plan.new(Draft { ..good, problems: [[], [], [], []] }) fails :train_not_assembled
   expect Plan.new(Draft { ..good, problems: [[], [], []] }) fails :train_left_out
 }
+
+test "a train that only happens to stand isn't ready" {
+  plan = Plan.new(Draft {
+    start: yard_of(2, [(2, "a"), (2, "b")]),
+    trains: [train(0, "a"), train(1, "b")],
+    moves: [pull(0, 1), push(0, 1)],
+    problems: [[], [Problem { kind: :no_moves_found }]],
+  })
+
+  expect not plan.is_ready(0, 0, plan.start) and plan.is_ready(0, 2, plan.yard_after(2))
+  expect not plan.is_ready(1, 2, plan.yard_after(2))
+}

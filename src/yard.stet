@@ -192,6 +192,14 @@ pub fn Yard.after(self, moves: [Move]) -> Yard {
   yard
 }
 
+// Returns the wagons that `move` took, if it's the last move that was made.
+pub fn Yard.just_moved(self, move: Move) -> [Name] {
+  match move.direction {
+    :pull => @locomotive.wagons[@locomotive.wagons.size - move.count..]
+    :push => @tracks[move.track].wagons[..move.count]
+  }
+}
+
 // A yard is saved as its layout, and is checked again when that's read.
 pub Yard is StandIn {
   fn stand_in(self) -> Layout { Layout { locomotive: @locomotive, tracks: @tracks } }

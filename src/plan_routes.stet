@@ -1,0 +1,121 @@
+// Making a plan, and inspecting it a move at a time.
+import error
+import json { Json }
+import server/http { Created, Reply, Request, Response, SignedIn }
+import server/verbs { Verbs }
+import ./plan { Plan }
+import ./planner/planner
+import ./refusals
+import ./shift { Shift, Work }
+import ./state { database }
+import ./trains { Problem }
+import ./yard { Direction, Locomotive, Track }
+
+pub fn add_routes(edit router: http.Router<Text>) {
+  router.write("POST /plans", create)
+  router.read("GET /plans/latest", show_latest)
+  router.read("GET /plans/:id", show)
+  router.read("GET /plans/:id/moves/:number", show_move)
+}
+
+// Moves are numbered from 1, so a move's number is also how many have been made once it's done.
+data MoveView { number: Int, direction: Direction, track: Text, count: Int }
+data PlannedTrain { name: Text, track: Text, ready_after_move: Int }
+data UnplannedTrain { name: Text, problems: List<Problem> }
+
+data PlanView is Json {
+  id: Text,
+  planned: List<PlannedTrain>,
+  unplanned: List<UnplannedTrain>,
+  moves: List<MoveView>,
+}
+
+fn move_view(plan: Plan, at: Size) -> MoveView {
+  move = plan.moves[at]
+  MoveView {
+    number: at + 1,
+    direction: move.direction,
+    track: plan.start.tracks[move.track].name,
+    count: move.count,
+  }
+}
+
+fn view_of(work: Work) -> PlanView {
+  plan = work.plan
+  var planned = List<PlannedTrain>(), unplanned = List<UnplannedTrain>()
+  for at, train in plan.trains {
+    if plan.ready_after(at) is some(ready_after_move) {
+      planned.push(PlannedTrain { name: train.name, track: train.track, ready_after_move })
+    } else {
+      unplanned.push(UnplannedTrain { name: train.name, problems: plan.problems[at] })
+    }
+  }
+
+  moves = List.filled_by(plan.moves.size, at => move_view(plan, at))
+  PlanView { id: work.id, planned, unplanned, moves }
+}
+
+// Planning can take seconds, so it's done before the change. `propose` refuses the plan if the yard
+// or the trains have changed meanwhile.
+fn create(caller: SignedIn<Text>, request: Request) -> Response {
+  plan = database.read(request, state => {
+    state.permit(caller.id, :make_plan)
+    planner.make_plan(state.shift.yard, state.shift.trains)
+  })
+
+  database.write(request, caller, (state, tx) => {
+    state.permit(tx.user_id, :make_plan)
+    id = tx.new_id()
+    state.shift.propose(id, plan) catch e { fail refusals.error_for(e) }
+    Created(view_of(work_in(state.shift, id))).respond()
+  })
+}
+
+fn work_in(shift: Shift, id: Str) -> read Work {
+  shift.work_named(id) catch e { fail refusals.error_for(e) }
+}
+
+fn show_latest(_: SignedIn<Text>, request: Request) -> PlanView {
+  database.read(
+    request,
+    state => view_of(state.shift.work else fail refusals.error_for(:no_such_plan)),
+  )
+}
+
+fn show(_: SignedIn<Text>, request: Request, id: Str) -> PlanView {
+  database.read(request, state => view_of(work_in(state.shift, id)))
+}
+
+// The yard as it will be after a move. For number 0 that's the start, and there's no move.
+data Inspection is Json {
+  move: MoveView?,
+  moved_wagons: List<Text>,
+  locomotive: Locomotive,
+  tracks: List<Track>,
+  ready_trains: List<Text>,
+}
+
+fn show_move(_: SignedIn<Text>, request: Request, id: Str, number: Size) -> Inspection {
+  database.read(request, state => inspect(work_in(state.shift, id).plan, number))
+}
+
+fn inspect(plan: Plan, number: Size) -> Inspection {
+  if number > plan.moves.size { fail error.not_found("The plan has no such move.") }
+  yard = plan.yard_after(number)
+  var ready_trains = List<Text>()
+  for at, train in plan.trains {
+    if plan.is_ready(at, number, yard) { ready_trains.push(train.name) }
+  }
+
+  Inspection {
+    move: if number > 0 { move_view(plan, number - 1) } else { none },
+    moved_wagons: if number > 0 {
+      yard.just_moved(plan.moves[number - 1]).map(wagon => Text(wagon))
+    } else {
+      []
+    },
+    locomotive: yard.locomotive,
+    tracks: yard.tracks,
+    ready_trains,
+  }
+}
