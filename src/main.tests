@@ -179,3 +179,33 @@ test "the foreman sees the yard after each move, while the real one stays put" w
     expect picture_in(foreman.get("/yard")) == ": abc||"
   })
 }
+
+fn report(by: TestClient, address: Str, last_move: Int) -> Reply {
+  by.post("{address}/report", json.object().put("last_completed_move", last_move).finish())
+}
+
+test "the crew stops part-way, and the rest is planned from there" with scenarios {
+  with_server(() => {
+    Team { dispatcher, foreman, crew } = hire_team()
+    first = propose(dispatcher)
+    expect report(crew, first, 1).text_at("error") == "not_accepted"
+    expect dispatcher.post("{first}/accept", "").status() == 403
+    expect foreman.post("{first}/accept", "").text_at("stage") == "accepted"
+    expect dispatcher.post("/plans", "").text_at("error") == "crew_at_work"
+
+    expect report(dispatcher, first, 3).status() == 403
+    expect report(crew, first, -1).status() == 400 and report(crew, first, 5).status() == 400
+    expect report(crew, first, 3).text_at("stage") == "stopped"
+    expect picture_in(crew.get("/yard")) == "b: c|a|"
+    expect statuses_in(crew.get("/trains")) == ["waiting", "no_plan"]
+
+    rest = dispatcher.post("/plans", "")
+    expect rest.json_at("moves") == `[{"number":1,"direction":"push","track":"1","count":1}]`
+    second = "/plans/{rest.text_at("id")}"
+    expect report(crew, first, 4).status() == 404
+    expect foreman.post("{second}/accept", "").status() == 200
+    expect report(crew, second, 1).text_at("stage") == "completed"
+    expect picture_in(crew.get("/yard")) == ": c|ba|"
+    expect statuses_in(crew.get("/trains")) == ["ready", "no_plan"]
+  })
+}

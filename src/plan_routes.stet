@@ -1,4 +1,4 @@
-// Making a plan, and inspecting it a move at a time.
+// A plan's life: it's made, inspected a move at a time, accepted, and reported on by the crew.
 import error
 import json { Json }
 import server/http { Created, Reply, Request, Response, SignedIn }
@@ -6,7 +6,7 @@ import server/verbs { Verbs }
 import ./plan { Plan }
 import ./planner/planner
 import ./refusals
-import ./shift { Shift, Work }
+import ./shift { Shift, Stage, Work }
 import ./state { database }
 import ./trains { Problem }
 import ./yard { Direction, Locomotive, Track }
@@ -16,6 +16,8 @@ pub fn add_routes(edit router: http.Router<Text>) {
   router.read("GET /plans/latest", show_latest)
   router.read("GET /plans/:id", show)
   router.read("GET /plans/:id/moves/:number", show_move)
+  router.write("POST /plans/:id/accept", accept)
+  router.write("POST /plans/:id/report", report)
 }
 
 // Moves are numbered from 1, so a move's number is also how many have been made once it's done.
@@ -25,6 +27,8 @@ data UnplannedTrain { name: Text, problems: List<Problem> }
 
 data PlanView is Json {
   id: Text,
+  stage: Stage,
+  last_completed_move: Int,
   planned: List<PlannedTrain>,
   unplanned: List<UnplannedTrain>,
   moves: List<MoveView>,
@@ -52,7 +56,14 @@ fn view_of(work: Work) -> PlanView {
   }
 
   moves = List.filled_by(plan.moves.size, at => move_view(plan, at))
-  PlanView { id: work.id, planned, unplanned, moves }
+  PlanView {
+    id: work.id,
+    stage: work.stage,
+    last_completed_move: work.done,
+    planned,
+    unplanned,
+    moves,
+  }
 }
 
 // Planning can take seconds, so it's done before the change. `propose` refuses the plan if the yard
@@ -60,6 +71,7 @@ fn view_of(work: Work) -> PlanView {
 fn create(caller: SignedIn<Text>, request: Request) -> Response {
   plan = database.read(request, state => {
     state.permit(caller.id, :make_plan)
+    if state.shift.is_crew_at_work() { fail refusals.error_for(:crew_at_work) }
     planner.make_plan(state.shift.yard, state.shift.trains)
   })
 
@@ -118,4 +130,36 @@ fn inspect(plan: Plan, number: Size) -> Inspection {
     tracks: yard.tracks,
     ready_trains,
   }
+}
+
+data Progress is Json { id: Text, stage: Stage, last_completed_move: Int, moves_left: Int }
+
+fn progress_of(work: Work) -> Progress {
+  Progress {
+    id: work.id,
+    stage: work.stage,
+    last_completed_move: work.done,
+    moves_left: work.plan.moves.size - work.done,
+  }
+}
+
+fn accept(caller: SignedIn<Text>, request: Request, id: Str) -> Response {
+  database.write(request, caller, (state, tx) => {
+    state.permit(tx.user_id, :accept_plan)
+    state.shift.accept(id) catch e { fail refusals.error_for(e) }
+    http.json_of(200, progress_of(work_in(state.shift, id)))
+  })
+}
+
+data Report is Json { last_completed_move: Size, still_working: Bool = false }
+
+fn report(caller: SignedIn<Text>, request: Request, id: Str, body: Report) -> Response {
+  database.write(request, caller, (state, tx) => {
+    state.permit(tx.user_id, :report_moves)
+    state.shift.report(id, body.last_completed_move, body.still_working) catch e {
+      fail refusals.error_for(e)
+    }
+
+    http.json_of(200, progress_of(work_in(state.shift, id)))
+  })
 }

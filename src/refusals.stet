@@ -19,6 +19,12 @@ pub fn error_for(refusal: Refusal) -> error.Error {
       error.conflict("The yard or the trains changed meanwhile. Plan again.", code: "plan_outdated")
     :no_such_plan =>
       error.new(404, "There's no such plan, or it's out of date.", code: "no_such_plan")
+    :crew_at_work =>
+      error.conflict("The crew has to report its last move first.", code: "crew_at_work")
+    :not_accepted => error.conflict("No foreman has accepted the plan.", code: "not_accepted")
+    :plan_closed => error.conflict("The crew has ended its work on the plan.", code: "plan_closed")
+    :no_such_move => error.bad_request("The plan has no such move.", code: "no_such_move")
+    :already_further => error.conflict("A later move has been reported.", code: "already_further")
   }
 }
 

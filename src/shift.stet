@@ -2,10 +2,14 @@
 import server/store
 import ./plan { Plan }
 import ./trains { Problem, Train, check_trains, max_trains }
-import ./yard { Yard, first_repeat }
+import ./yard { Yard, first_repeat, replayed }
 
-// A plan that has been proposed.
-pub data Work { id: Text, plan: Plan }
+// The crew is at work while a plan is `accepted`. Its report ends that, as `stopped` or
+// `completed`.
+pub type Stage = proposed | accepted | stopped | completed
+
+// A plan, and how far it has got. `done` is the number of moves that the crew has reported.
+pub data Work { id: Text, plan: Plan, stage: Stage = :proposed, done: Size = 0 }
 
 // `revision` goes up each time that the yard is recorded or changes. `work` is the latest plan,
 // which is dropped when the yard or the trains that it was made for are replaced.
@@ -15,7 +19,21 @@ pub type Shift {
   pub readonly trains: List<Train> = [],
   pub readonly work: Work? = none,
 }
-  claim if @work is some(work) { work.plan.trains == @trains and work.plan.start == @yard }
+  claim if @work is some(work) {
+    work.plan.trains == @trains and work.done <= work.plan.moves.size
+  }
+
+  // Until a plan is accepted, it starts from the yard as it is.
+  claim if @work is some(work) and work.stage is :proposed {
+    work.done == 0 and work.plan.start == @yard
+  }
+
+  // Nothing replaces a plan, or the yard and the trains that it's for, while the crew works on it.
+  claim every method {
+    if (old @work) is some(was) and was.stage is :accepted {
+      @work is some(work) and work.id == was.id and work.plan == was.plan and work.done >= was.done
+    }
+  }
 
 pub Shift is store.Row
 pub Shift is Equal
@@ -28,12 +46,21 @@ pub type Refusal =
   | train_listed_twice
   | plan_outdated
   | no_such_plan
+  | crew_at_work
+  | not_accepted
+  | plan_closed
+  | no_such_move
+  | already_further
+
+// While it is, the wagons may not be where the yard says.
+pub fn Shift.is_crew_at_work(self) -> Bool { @work?.stage == :accepted }
 
 // Replaces the yard. `seen_revision` is the one that the caller started from, so that they can't
 // undo a change that they haven't seen.
 pub fn Shift.record_yard(edit self, take yard: Yard, seen_revision: Int) {
   claim if succeeds { seen_revision == old @revision and @yard == old yard }
 
+  if @is_crew_at_work() { fail Refusal.crew_at_work }
   if seen_revision != @revision { fail Refusal.yard_changed }
   @work = none
   @yard = yard
@@ -45,6 +72,7 @@ pub fn Shift.record_yard(edit self, take yard: Yard, seen_revision: Int) {
 pub fn Shift.list_trains(edit self, take trains: List<Train>) {
   claim @yard == old @yard
 
+  if @is_crew_at_work() { fail Refusal.crew_at_work }
   if trains.size > max_trains { fail Refusal.too_many_trains }
   if first_repeat(trains.map(train => train.name)) is not none { fail Refusal.train_listed_twice }
   @work = none
@@ -54,9 +82,70 @@ pub fn Shift.list_trains(edit self, take trains: List<Train>) {
 // Makes this the latest plan.
 pub fn Shift.propose(edit self, id: Str, take plan: Plan) {
   claim @yard == old @yard
+  claim if succeeds { @work?.stage == :proposed }
 
+  if @is_crew_at_work() { fail Refusal.crew_at_work }
   if plan.start != @yard or plan.trains != @trains { fail Refusal.plan_outdated }
   @work = Work { id, plan }
+}
+
+// Hands a plan to the crew. Accepting it again changes nothing.
+pub fn Shift.accept(edit self, id: Str) {
+  claim @yard == old @yard
+  claim if self != old self {
+    @work is some(work) and work.id == id and work.done == 0 and work.plan.start == @yard
+  }
+
+  var work = copy @work_named(id)
+  match work.stage {
+    :proposed => work.stage = if work.plan.moves.is_empty() { :completed } else { :accepted }
+    :accepted | :completed => return
+    :stopped => fail Refusal.plan_closed
+  }
+
+  @work = work
+}
+
+// Commits a plan's moves up to and including `last_move`. That ends the crew's work on it, unless
+// they're `still_working`. Repeating the latest report changes nothing.
+pub fn Shift.report(edit self, id: Str, last_move: Size, still_working: Bool) {
+  // The yard is the plan's start with just those moves made, whatever was reported before.
+  claim if self != old self {
+    (old @work) is some(was)
+      and was.id == id
+      and was.stage is :accepted
+      and @yard.position() == replayed(was.plan.start.position(), was.plan.moves[..last_move])
+      and @yard.is_rearranged(was.plan.start)
+  }
+
+  claim if succeeds { @work?.done == some(last_move) } else { self == old self }
+
+  // The crew can always report any move from the last one that it reported.
+  claim if (old @work) is some(was) and was.id == id and was.stage is :accepted {
+    succeeds == (was.done <= last_move <= was.plan.moves.size)
+  }
+
+  var work = copy @work_named(id)
+  if work.stage is :proposed { fail Refusal.not_accepted }
+  if last_move > work.plan.moves.size { fail Refusal.no_such_move }
+  stage: Stage = if last_move == work.plan.moves.size {
+    :completed
+  } else if still_working {
+    :accepted
+  } else {
+    :stopped
+  }
+
+  if stage == work.stage and last_move == work.done { return }
+  if work.stage is not :accepted { fail Refusal.plan_closed }
+  if last_move < work.done { fail Refusal.already_further }
+
+  yard = work.plan.yard_after(last_move)
+  if last_move > work.done { @revision += 1 }
+  work.stage = stage
+  work.done = last_move
+  @work = work
+  @yard = yard
 }
 
 pub fn Shift.work_named(self, id: Str) -> read Work {
@@ -72,6 +161,13 @@ pub fn Shift.standings(self) -> List<Standing> {
   claim every at, standing in result {
     if standing.status is :ready {
       @trains[at].stands_in(@yard) and standing.problems.is_empty()
+    }
+  }
+
+  // No move that's still to come is on a ready train's track.
+  claim if @work is some(work) {
+    every at, standing in result {
+      if standing.status is :ready { work.plan.leaves_alone(@trains[at], work.done) }
     }
   }
 
@@ -104,5 +200,5 @@ pub fn Shift.standings(self) -> List<Standing> {
 
 fn Shift.is_ready(self, train_at: Size) -> Bool {
   work = @work else return @trains[train_at].stands_in(@yard)
-  work.plan.is_ready(train_at, 0, @yard)
+  work.plan.is_ready(train_at, work.done, @yard)
 }

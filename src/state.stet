@@ -33,11 +33,21 @@ pub State is saved_state.Stored {
     by_admin = tx.role >= access.admin_role or jobs.all_changes(before.jobs, (_, _, _) => false)
     tx.guard_rule("only the admin gives out jobs", by_admin)
 
-    may_change_yard = shift.yard == before.shift.yard or before.allows(tx.user_id, :record_yard)
-    tx.guard_rule("only a dispatcher or a foreman records the yard", may_change_yard)
+    yard_action: Action = if before.shift.is_crew_at_work() { :report_moves } else { :record_yard }
+    may_change_yard = shift.yard == before.shift.yard or before.allows(tx.user_id, yard_action)
+    tx.guard_rule("the yard is changed only by those whose job it is", may_change_yard)
+
+    is_newly_accepted = accepted_id(shift) is some(id) and accepted_id(before.shift) != id
+    may_accept = not is_newly_accepted or before.allows(tx.user_id, :accept_plan)
+    tx.guard_rule("only a foreman accepts a plan", may_accept)
 
     may_change_trains =
       shift.trains == before.shift.trains or before.allows(tx.user_id, :list_trains)
     tx.guard_rule("only a dispatcher lists the trains", may_change_trains)
   }
+}
+
+// The latest plan's id, if it has ever been accepted.
+fn accepted_id(shift: Shift) -> Text? {
+  if shift.work is some(work) and work.stage is not :proposed { work.id } else { none }
 }

@@ -1,6 +1,7 @@
 // These tests break each rule in `State.rules` on purpose. The routes never do, so nothing else
 // would notice if a rule were weakened or removed.
 import ./helpers { train, yard_of }
+import ./planner/planner
 
 // Returns whether the rules let this member make the edit.
 fn is_allowed(before: State, user_id: Str, make_edit: fn(edit State)) -> Bool {
@@ -40,4 +41,32 @@ test "only a dispatcher lists the trains" {
   })
 
   expect is_listed == (user_id == "dispatcher")
+}
+
+fn with_proposed_plan() -> State {
+  var state = staffed()
+  state.shift.record_yard(yard_of(1, [(1, "a"), (1, "")]), 0)
+  state.shift.list_trains([train(1, "a")])
+  state.shift.propose("p", planner.make_plan(state.shift.yard, state.shift.trains))
+  state
+}
+
+test "only a foreman accepts a plan" {
+  user_id = each("admin", "dispatcher", "foreman", "crew", "")
+  is_accepted = is_allowed(with_proposed_plan(), user_id, state => {
+    state.shift.accept("p") catch _ { panic("it was refused") }
+  })
+
+  expect is_accepted == (user_id == "foreman")
+}
+
+test "only the crew or a foreman reports moves" {
+  var before = with_proposed_plan()
+  before.shift.accept("p")
+  user_id = each("admin", "dispatcher", "foreman", "crew", "")
+  is_reported = is_allowed(before, user_id, state => {
+    state.shift.report("p", 1, false) catch _ { panic("it was refused") }
+  })
+
+  expect is_reported == (user_id is "crew" | "foreman")
 }

@@ -1,0 +1,81 @@
+import ./helpers { picture, train, yard_of }
+import ./planner/planner
+
+fn Shift.plan_as(edit self, id: Str) { @propose(id, planner.make_plan(@yard, @trains)) }
+fn Shift.statuses(self) -> List<Status> { @standings().map(standing => standing.status) }
+
+// Plan "p" has four moves. The first two assemble "a", and the last two "b".
+fn proposed() -> Shift {
+  var shift = Shift.new()
+  shift.record_yard(yard_of(1, [(3, "abc"), (1, ""), (1, "")]), 0)
+  shift.list_trains([train(1, "a"), train(2, "b")])
+  shift.plan_as("p")
+  shift
+}
+
+fn accepted() -> Shift {
+  var shift = proposed()
+  shift.accept("p")
+  shift
+}
+
+test "a crew that's still working reports as it goes, and only forward" {
+  var shift = accepted()
+  for _ in 0..2 { shift.report("p", 2, still_working: true) }
+  expect picture(shift.yard) == ": bc|a|" and shift.revision == 2
+  expect shift.statuses() == [:ready, :waiting] and shift.is_crew_at_work()
+  expect shift.report("p", 1, each(false, true)) fails :already_further
+
+  shift.report("p", 4, still_working: true)
+  expect shift.statuses() == [:ready, :ready] and shift.work?.stage == :completed
+}
+
+test "a plan that the crew stopped takes only a repeat of that report" {
+  var shift = accepted()
+  for _ in 0..2 { shift.report("p", 1, false) }
+  expect picture(shift.yard) == "a: bc||"
+  expect shift.report("p", each(0, 2, 4), false) fails :plan_closed
+  expect shift.report("p", 1, still_working: true) fails :plan_closed
+  expect shift.accept("p") fails :plan_closed
+}
+
+test "nothing is replaced under a crew, until it reports" {
+  var shift = accepted()
+  expect shift.record_yard(Yard.empty(), 1) fails :crew_at_work
+  expect shift.list_trains([]) fails :crew_at_work
+  expect shift.plan_as("q") fails :crew_at_work
+
+  shift.report("p", 0, false)
+  expect shift.yard == proposed().yard
+  shift.plan_as("q")
+}
+
+test "a plan can't be accepted once its yard, its trains or the plan itself are replaced" {
+  var shift = proposed()
+  match each("yard", "trains", "plan") {
+    "yard" => shift.record_yard(yard_of(1, [(3, "cba"), (1, ""), (1, "")]), 1)
+    "trains" => shift.list_trains([])
+    else => shift.plan_as("q")
+  }
+
+  expect shift.accept("p") fails :no_such_plan
+}
+
+test "a plan that was made from an earlier yard or list isn't proposed" {
+  var shift = proposed()
+  expect shift.propose("q", planner.make_plan(Yard.empty(), shift.trains)) fails :plan_outdated
+  expect shift.propose("q", planner.make_plan(shift.yard, [])) fails :plan_outdated
+}
+
+test "a yard that was read before the crew's report can't undo it" {
+  var shift = accepted()
+  shift.report("p", 2, false)
+  expect shift.record_yard(proposed().yard, 1) fails :yard_changed
+}
+
+test "a plan with no moves is complete once it's accepted" {
+  var shift = Shift.new()
+  shift.plan_as("p")
+  shift.accept("p")
+  expect shift.work?.stage == :completed
+}
