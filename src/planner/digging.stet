@@ -7,12 +7,17 @@ import ./sketch { Goal, Sketch, Turn }
 const max_moves_per_train = 5_000
 
 internal fn assemble(edit sketch: Sketch, goal: Goal) -> Bool {
+  if sketch.limit == 0 { return false }
+
   give_up_at = sketch.moves.size + max_moves_per_train
   while sketch.moves.size < give_up_at {
     if not clear(edit sketch, goal) { return false }
     placed = sketch.placed(goal)
     if placed == goal.size { return true }
-    if not fetch(edit sketch, goal.turn_at(placed), [goal.track]) { return false }
+    wagon = goal.turn_at(placed)
+    is_fetched =
+      fetch(edit sketch, wagon, [goal.track]) or fetch_in_full_yard(edit sketch, wagon, goal)
+    if not is_fetched { return false }
     sketch.push(goal.track, 1)
   }
 
@@ -40,6 +45,24 @@ fn fetch(edit sketch: Sketch, wagon: Turn, keep_off: [Size]) -> Bool {
   }
 
   pull_through(edit sketch, track, cut.size, in_order, wagon, keep_off)
+}
+
+// Takes over when `fetch` has filled every other track. The train's own track then holds what's in
+// the way, while the wagon waits at the open end of a full track, where nothing can bury it.
+fn fetch_in_full_yard(edit sketch: Sketch, wagon: Turn, goal: Goal) -> Bool {
+  source = sketch.find(wagon)?.0
+  perch = List.filled_by(sketch.sidings.size, track => track).first_where(track => {
+    track != goal.track and source != track and sketch.sidings[track].can_give_way_to(wagon)
+  }) else return false
+
+  if sketch.room_on_locomotive() == 0 {
+    if not set_down(edit sketch, 1, wagon, []) { return false }
+  }
+
+  sketch.pull(perch, 1)
+  if not fetch(edit sketch, wagon, [perch]) { return false }
+  sketch.push(perch, 1)
+  clear(edit sketch, goal) and fetch(edit sketch, wagon, [goal.track])
 }
 
 // Takes `count` wagons off a track, and sets down as many as it must to make room for them. The

@@ -12,13 +12,15 @@ const max_moves = 50_000
 pub fn make_plan(yard: Yard, trains: [Train]) -> Plan {
   var problems = check_trains(trains, yard)
   (start, goals) = sketch_of(yard, trains, problems)
-  var sketch = copy start
+  var planner = Planner { sketch: start }
   for at, goal in goals {
-    if add_train(edit sketch, goal) is some(kind) {
+    if planner.add_train(goal) is some(kind) {
       problems[at].push(Problem { kind })
-      forget(edit sketch, goal)
+      forget(edit planner.sketch, goal)
     }
   }
+
+  var sketch = take planner.sketch
 
   // `has_room_for_the_rest` has seen to it that this only fails if it would have at the start.
   _ = digging.set_down(edit sketch, sketch.coupled.size, 0, [])
@@ -52,16 +54,42 @@ fn sketch_of(yard: Yard, trains: [Train], problems: [List<Problem>]) -> (Sketch,
   (Sketch { sidings, coupled, limit: yard.locomotive.limit }, goals)
 }
 
-// Adds the moves for one train, or else changes nothing and says why.
-fn add_train(edit sketch: Sketch, goal: Goal) -> ProblemKind? {
-  if not has_room_for_the_rest(sketch, goal) { return :no_room_for_other_wagons }
-  if sketch.moves.size >= max_moves { return :plan_too_long }
+// `finished` has the trains that the sketch's moves assemble. Their tracks are closed.
+type Planner { sketch: Sketch, finished: List<Goal> = [] }
 
-  var attempt = copy sketch
-  if not digging.assemble(edit attempt, goal) { return :no_moves_found }
-  sketch = attempt
-  sketch.sidings[goal.track].is_closed = true
+// Adds the moves for one train, or else changes nothing and says why.
+fn Planner.add_train(edit self, goal: Goal) -> ProblemKind? {
+  if not has_room_for_the_rest(@sketch, goal) { return :no_room_for_other_wagons }
+  if @sketch.moves.size >= max_moves { return :plan_too_long }
+
+  @sketch = @dig(goal) else @dig_with_borrowed_room(goal) else return :no_moves_found
+  @finished.push(goal)
+  for train in @finished { @sketch.sidings[train.track].is_closed = true }
   none
+}
+
+fn Planner.dig(self, goal: Goal) -> Sketch? {
+  var sketch = copy @sketch
+  if digging.assemble(edit sketch, goal) { sketch } else { none }
+}
+
+// Also uses the room in front of this plan's finished trains, which delays their being ready.
+fn Planner.dig_with_borrowed_room(self, goal: Goal) -> Sketch? {
+  if @finished.is_empty() { return none }
+
+  var sketch = @reopened()
+  for train in [goal] + @finished {
+    if not digging.assemble(edit sketch, train) { return none }
+    sketch.sidings[train.track].is_closed = true
+  }
+
+  sketch
+}
+
+fn Planner.reopened(self) -> Sketch {
+  var sketch = copy @sketch
+  for goal in @finished { sketch.sidings[goal.track].is_closed = false }
+  sketch
 }
 
 // Whether the locomotive could end up empty, once this train's track is closed too.

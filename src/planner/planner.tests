@@ -89,3 +89,19 @@ test "every train is assembled, in order, in a yard that has room" (seed: u64) {
   expect [0, 1, 2].filter_map(at => plan.ready_after(at)).is_sorted()
   expect end_of(plan).locomotive.wagons.is_empty()
 }
+
+test "in a full yard, the train's own track holds what's in the way" {
+  plan = make_plan(yard_of(1, [(3, "abc"), (3, ""), (1, "d"), (3, "efg")]), [train(1, "abc")])
+  expect kinds(plan) == [[]]
+}
+
+test "a train is assembled when little more than one track's room is free" (seed: u64) {
+  Day { yard, trains } = random_day(seed, Int(seed % 5) + 2, 6, 15, 75, 1, 15)
+  expect kinds(make_plan(yard, trains)) == [[]]
+}
+
+test "the room in front of a finished train is borrowed, and cleared again" {
+  yard = yard_of(1, [(4, "abcd"), (9, ""), (1, "")])
+  plan = make_plan(yard, [train(1, "a"), train(2, "d")])
+  expect kinds(plan) == [[], []] and plan.ready_after(0) is some(done) and done > 2
+}

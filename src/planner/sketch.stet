@@ -27,6 +27,12 @@ internal fn Siding.room(self) -> Int {
   if @is_closed { 0 } else { @capacity - @wagons.size }
 }
 
+// Whether the wagon at the open end may be moved while `next` is put in place. Those that have an
+// earlier turn are in place already.
+internal fn Siding.can_give_way_to(self, next: Turn) -> Bool {
+  not @is_closed and @wagons.last() is some(wagon) and wagon > next
+}
+
 internal data Sketch {
   sidings: List<Siding>,
   coupled: List<Turn>,
