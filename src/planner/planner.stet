@@ -4,6 +4,7 @@ import ../plan { Draft, Plan }
 import ../trains { Problem, ProblemKind, Train, check_trains }
 import ../yard { Name, Yard }
 import ./digging
+import ./search
 import ./sketch { Goal, Siding, Sketch, Turn, unwanted }
 
 // Once a plan is this long, the trains that remain have to wait for the next.
@@ -55,14 +56,15 @@ fn sketch_of(yard: Yard, trains: [Train], problems: [List<Problem>]) -> (Sketch,
 }
 
 // `finished` has the trains that the sketch's moves assemble. Their tracks are closed.
-type Planner { sketch: Sketch, finished: List<Goal> = [] }
+type Planner { sketch: Sketch, finished: List<Goal> = [], effort: Int = search.effort_per_plan }
 
 // Adds the moves for one train, or else changes nothing and says why.
 fn Planner.add_train(edit self, goal: Goal) -> ProblemKind? {
   if not has_room_for_the_rest(@sketch, goal) { return :no_room_for_other_wagons }
   if @sketch.moves.size >= max_moves { return :plan_too_long }
 
-  @sketch = @dig(goal) else @dig_with_borrowed_room(goal) else return :no_moves_found
+  @sketch =
+    @dig(goal) else @dig_with_borrowed_room(goal) else @search_for(goal) else return :no_moves_found
   @finished.push(goal)
   for train in @finished { @sketch.sidings[train.track].is_closed = true }
   none
@@ -83,6 +85,12 @@ fn Planner.dig_with_borrowed_room(self, goal: Goal) -> Sketch? {
     sketch.sidings[train.track].is_closed = true
   }
 
+  sketch
+}
+
+fn Planner.search_for(edit self, goal: Goal) -> Sketch? {
+  var sketch = @reopened()
+  for move in try search.find_moves(sketch, @finished + [goal], edit @effort) { sketch.make(move) }
   sketch
 }
 

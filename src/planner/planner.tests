@@ -1,6 +1,6 @@
 import random
 import ../helpers { picture, pull, push, train, yard_of }
-import ../yard { Layout, Locomotive, Track }
+import ../yard { Layout, Locomotive, Move, Track }
 
 fn kinds(plan: Plan) -> List<List<ProblemKind>> {
   plan.problems.map(problems => problems.map(problem => problem.kind))
@@ -104,4 +104,46 @@ test "the room in front of a finished train is borrowed, and cleared again" {
   yard = yard_of(1, [(4, "abcd"), (9, ""), (1, "")])
   plan = make_plan(yard, [train(1, "a"), train(2, "d")])
   expect kinds(plan) == [[], []] and plan.ready_after(0) is some(done) and done > 2
+}
+
+test "a train is turned around with one other track" {
+  expect kinds(make_plan(yard_of(2, [(3, "abc"), (3, "")]), [train(0, "cba")])) == [[]]
+}
+
+// The classic shunting puzzle, in which any five of the eight wagons can be put in any order.
+test "the Inglenook puzzle is solved" (seed: u64) {
+  var rng = random.new(seed), letters = copy "abcdefgh".bytes
+  rng.shuffle(edit letters)
+  yard = yard_of(3, [(5, "abcde"), (3, "fgh"), (3, "")])
+  expect kinds(make_plan(yard, [train(0, letters[..5].utf8_lossy())])) == [[]]
+}
+
+// Tries every sequence of moves on the real Yard, and shares nothing with the planner.
+fn can_be_assembled(start: Yard, trains: [Train]) -> Bool {
+  var to_visit: List<Yard> = [start], seen = Set.of([picture(start)])
+  while to_visit.pop() is some(yard) {
+    if yard.locomotive.wagons.is_empty() and trains.all(train => train.stands_in(yard)) {
+      return true
+    }
+
+    for track in 0..yard.tracks.size {
+      // The trains that stand at the start mustn't be touched.
+      if trains.any(train => train.track == "{track}" and train.stands_in(start)) { continue }
+      for move in [pull(track, 1), push(track, 1)] {
+        next = yard.after([move]) catch _ { continue }
+        if seen.add(picture(next)) { to_visit.push(next) }
+      }
+    }
+  }
+
+  false
+}
+
+test "in a small yard, every train is planned whenever that's possible" (seed: u64) {
+  var rng = random.new(seed)
+  (limit, tracks, train_count) = (1 + rng.below(3), 2 + rng.below(2), 1 + rng.below(2))
+  Day { yard, trains } =
+    random_day(seed, limit, tracks, 3, 4 + rng.below(2), train_count, 1 + rng.below(2))
+  is_planned = make_plan(yard, trains).problems.all(problems => problems.is_empty())
+  expect is_planned == can_be_assembled(yard, trains)
 }

@@ -80,6 +80,33 @@ internal fn Sketch.push(edit self, track: Size, count: Size) {
   @write_down(track, -count)
 }
 
+internal fn Sketch.make(edit self, move: Move) {
+  match move.direction {
+    :pull => @pull(move.track, move.count)
+    :push => @push(move.track, move.count)
+  }
+}
+
+internal fn Sketch.undo(edit self, move: Move) {
+  @make(Move { ..move, direction: if move.direction is :pull { :push } else { :pull } })
+}
+
+internal fn Sketch.possible_moves(self) -> List<Move> {
+  var moves = List<Move>()
+  for track, siding in @sidings {
+    if siding.is_closed { continue }
+    for count in 1..=min(siding.wagons.size, @room_on_locomotive()) {
+      moves.push(Move { direction: :pull, track, count })
+    }
+
+    for count in 1..=min(@coupled.size, siding.room()) {
+      moves.push(Move { direction: :push, track, count })
+    }
+  }
+
+  moves
+}
+
 fn transfer(edit from: List<Turn>, edit to: List<Turn>, count: Size) {
   for _ in 0..count {
     to.push(from.pop() else panic("the planner moved a wagon that isn't there"))
