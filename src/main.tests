@@ -34,6 +34,27 @@ test "only the admin adds people, and they outlast a crash" with scenarios {
   })
 }
 
+test "someone who is removed loses their access at once" with scenarios {
+  with_server(() => {
+    (admin, foreman) = (log_in("admin"), hire("frank", "foreman"))
+    address = "/people/{admin.get("/people").text_at("people.0.id")}"
+    expect foreman.get("/people").status() == 403 and foreman.delete(address).status() == 403
+    expect admin.delete(address).status() == 204
+    expect admin.delete(address).status() == 404
+    expect foreman.get("/yard").status() == 401 and admin.get("/people").int_at("people.size") == 0
+  })
+}
+
+test "a person can replace the password that the admin gave them" with scenarios {
+  with_server(() => {
+    crew = hire("chris", "crew")
+    change = `{"old_password":"chris password","new_password":"known only to me"}`
+    expect crew.post("/password", change).status() == 200
+    expect anonymous().post("/login", "name=chris&password=chris+password", :form).status() == 401
+    expect anonymous().post("/login", "name=chris&password=known+only+to+me", :form).status() == 200
+  })
+}
+
 data Team { dispatcher: TestClient, foreman: TestClient, crew: TestClient }
 
 fn hire(name: Str, job: Str) -> TestClient {
