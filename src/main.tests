@@ -1,6 +1,8 @@
 // These tests run the real server on a simulated network, disk and clock.
 import json
 import tasks
+import server/access_test { Customer }
+import server/request_search
 import server/scenarios { Reply, TestClient, anonymous, as_user, kill, start }
 import ./helpers { layout_of, picture, train }
 import ./trains { Train }
@@ -229,4 +231,97 @@ test "the crew stops part-way, and the rest is planned from there" with scenario
     expect picture_in(crew.get("/yard")) == ": c|ba|"
     expect statuses_in(crew.get("/trains")) == ["ready", "no_plan"]
   })
+}
+
+test "of two reports that cross, the yard follows the one that was taken" with scenarios {
+  with_server(() => {
+    team = hire_team()
+    address = propose(team.dispatcher)
+    expect team.foreman.post("{address}/accept", "").status() == 200
+    statuses =
+      simulate(only: [], () => tasks.map_index(2, i => report(team.crew, address, i + 1).status()))
+
+    winner = statuses.find(200) else panic("both were refused")
+    expect statuses.has(409)
+    expect picture_in(team.crew.get("/yard")) == ["a: bc||", ": bc|a|"][winner]
+  })
+}
+
+test "a plan that's accepted as others change things is the one in force" with scenarios {
+  with_server(() => {
+    team = hire_team()
+    address = propose(team.dispatcher)
+    statuses = simulate(only: [], () => tasks.map_index(4, i => match i {
+      0 => team.foreman.post("{address}/accept", "").status()
+      1 => team.dispatcher.put("/yard", yard_body(1, [(3, "cba"), (3, ""), (3, "")])).status()
+      2 => team.dispatcher.put("/trains", trains_body([train(2, "c")])).status()
+      else => team.dispatcher.post("/plans", "").status()
+    }))
+
+    if statuses[0] == 200 {
+      expect statuses[1..] == [409, 409, 409]
+      expect team.crew.get(address).text_at("stage") == "accepted"
+    } else {
+      expect statuses[..3] == [404, 200, 200]
+    }
+
+    // Whichever plan is left starts from the yard as it is.
+    latest = team.crew.get("/plans/latest")
+    if latest.status() == 200 {
+      first = team.crew.get("/plans/{latest.text_at("id")}/moves/0")
+      expect picture_in(first) == picture_in(team.crew.get("/yard"))
+    }
+  })
+}
+
+// This runs many times, with a crash, a power loss, a full disk or a failed sync at each write.
+test "whatever fails, a report is committed whole and once" with scenarios {
+  with_server(() => {
+    team = hire_team()
+    address = propose(team.dispatcher)
+    expect team.foreman.post("{address}/accept", "").status() == 200
+    reply = simulate(() => report(team.crew, address, 3))
+
+    saved =
+      (team.crew.get(address).int_at("last_completed_move"), picture_in(team.crew.get("/yard")))
+    expect saved == (3, "b: c|a|") or (saved == (0, ": abc||") and reply.end is not :status(200))
+
+    // A crew that got no reply can't tell what was saved, so it reports again.
+    expect report(team.crew, address, 3).status() == 200
+    yard = team.crew.get("/yard")
+    expect picture_in(yard) == "b: c|a|" and yard.int_at("revision") == 2
+  })
+}
+
+// Takes a plan through its life, so that the two tests below have working requests to start from.
+fn set_up_people(name: Str) -> Customer {
+  (dispatcher, foreman) = (hire("{name}-dora", "dispatcher"), hire("{name}-frank", "foreman"))
+  (crew, admin) = (hire("{name}-chris", "crew"), log_in("admin"))
+  address = propose(dispatcher)
+  _ = foreman.get("{address}/moves/1")
+  _ = foreman.post("{address}/accept", "")
+  _ = report(crew, address, 1)
+  _ = dispatcher.post("/plans", "")
+  Customer {
+    people: [foreman, dispatcher, crew],
+    staff: [admin],
+    staff_only: ["/people/*"],
+    refused: [
+      (crew, "PUT POST /* except /plans/:id/report /login /logout /password"),
+      (dispatcher, "POST /plans/:id/*"),
+      (foreman, "PUT /trains"),
+    ],
+  }
+}
+
+// Everyone works at the same yard, so all of its routes are shared.
+test "each route refuses strangers, and those whose job it isn't" with scenarios {
+  set_time_limit(5m)
+  access_test.run(with_server, set_up_people, [:shared("/*")])
+}
+
+test "no sequence of requests breaks a rule or gets a 500" (seed: request_search.Seed)
+    with scenarios {
+  set_time_limit(5m)
+  request_search.run(with_server, seed, set_up_people)
 }
