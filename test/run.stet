@@ -2,6 +2,7 @@
 // runs in an empty folder, with the program's path in PROGRAM and its address in URL.
 import exec
 import json { Json }
+import random
 import settings
 import unix
 import web
@@ -9,6 +10,17 @@ import web
 data Login is Json { name: Text, password: Text }
 data Session is Json { token: Text }
 data NewPerson is Json { name: Text, password: Text, job: Text }
+
+data Track { name: Text, capacity: Int, wagons: List<Text> }
+data Locomotive { limit: Int }
+data Yard is Json { revision: Int, locomotive: Locomotive, tracks: List<Track> }
+data Train { name: Text, track: Text, wagons: List<Text> }
+data Trains is Json { trains: List<Train> }
+data Move { number: Int }
+data Plan is Json { id: Text, moves: List<Move> }
+data Report is Json { last_completed_move: Int }
+data Standing { status: Text }
+data Standings is Json { trains: List<Standing> }
 
 const password = "a long password"
 
@@ -38,15 +50,71 @@ fn log_in(name: Str) -> web.Client {
   api
 }
 
+fn send(api: web.Client, method: Str, path: Url, body: Str) {
+  _ = api.request(path, web.Request { method, body: :bytes("application/json", body) })
+}
+
+// The largest day: 10,000 wagons with the longest numbers, shuffled into 200 trains on 200 tracks.
+fn upload_largest_day(dispatcher: web.Client) -> Trains {
+  var wagons = List.filled_by(10_000, at => at.zero_pad(32))
+  tracks = List.filled_by(200, at => {
+    Track { name: at.zero_pad(32), capacity: 60, wagons: copy wagons[at * 50..(at + 1) * 50] }
+  })
+
+  var rng = random.new(1)
+  rng.shuffle(edit wagons)
+  wanted = Trains {
+    trains: List.filled_by(200, at => {
+      Train {
+        name: at.zero_pad(32),
+        track: at.zero_pad(32),
+        wagons: copy wagons[at * 50..(at + 1) * 50],
+      }
+    }),
+  }
+
+  send(dispatcher, "PUT", "/yard", json.encode(Yard {
+    revision: 0,
+    locomotive: Locomotive { limit: 30 },
+    tracks,
+  }))
+
+  send(dispatcher, "PUT", "/trains", json.encode(wanted))
+  wanted
+}
+
+// Makes and accepts a plan, and reports this percentage of its moves.
+fn work_on_plan(foreman: web.Client, percent: Int) {
+  plan = foreman.post_json<Plan>("/plans", "\{}")
+  last_completed_move = plan.moves.size * percent / 100
+  _ = foreman.get("/plans/{plan.id}/moves/{plan.moves.size}")
+  send(foreman, "POST", "/plans/{plan.id}/accept", "\{}")
+  send(foreman, "POST", "/plans/{plan.id}/report", json.encode(Report { last_completed_move }))
+}
+
 fn main() {
   var server = start()
-  person = NewPerson { name: "frank", password, job: "foreman" }
-  _ = log_in("admin").post_json<json.RawJson>("/people", json.encode(person))
+  for job in ["dispatcher", "foreman"] {
+    send(log_in("admin"), "POST", "/people", json.encode(NewPerson { name: job, password, job }))
+  }
 
-  // The account is really on the disk.
+  wanted = upload_largest_day(log_in("dispatcher"))
+  work_on_plan(log_in("foreman"), 50)
+  halfway = log_in("foreman").get_json<Yard>("/yard")
+
+  // The crew's report is really on the disk.
   _ = exec.stop(server, :kill, 0s)
   server = start()
-  _ = log_in("frank")
+  foreman = log_in("foreman")
+  if halfway.revision != 2 or foreman.get_json<Yard>("/yard") != halfway {
+    panic("the report is lost")
+  }
+
+  work_on_plan(foreman, 100)
+  assembled = foreman.get_json<Yard>("/yard").tracks.map(track => track.wagons)
+  if assembled != wanted.trains.map(train => train.wagons) { panic("a train isn't on its track") }
+  ready = foreman.get_json<Standings>("/trains").trains.count(train => train.status == "ready")
+  if ready != 200 { panic("only {ready} trains are ready") }
 
   // On Windows, :term is a kill.
   stopped = exec.stop(server, :term, 10s)

@@ -147,3 +147,31 @@ test "in a small yard, every train is planned whenever that's possible" (seed: u
   is_planned = make_plan(yard, trains).problems.all(problems => problems.is_empty())
   expect is_planned == can_be_assembled(yard, trains)
 }
+
+test "wherever the crew stops, the rest is planned and no ready train is touched" (
+  seed: u64,
+  stop: u16,
+) {
+  Day { yard, trains } = random_day(seed, Int(seed % 6) + 1, 6, 10, 30, 3, 6)
+  first = make_plan(yard, trains)
+  done = Int(stop) % (first.moves.size + 1)
+  stopped = first.yard_after(done)
+  rest = make_plan(stopped, trains)
+  expect kinds(rest) == [[], [], []] and end_of(rest).locomotive.wagons.is_empty()
+  for at in 0..trains.size {
+    if first.is_ready(at, done, stopped) { expect rest.ready_after(at) == 0 }
+  }
+}
+
+test "a train that would take over 5,000 moves is given up" {
+  Day { yard, trains } = random_day(1, 1, 4, 500, 1_000, 1, 200)
+  expect kinds(make_plan(yard, trains)) == [[:no_moves_found]]
+}
+
+test "once a plan has 50,000 moves, the other trains are reported" {
+  set_time_limit(120s)
+  Day { yard, trains } = random_day(1, 1, 60, 100, 3_000, 50, 50)
+  plan = make_plan(yard, trains)
+  expect 50_000 <= plan.moves.size < 56_000
+  expect kinds(plan)[0] == [] and kinds(plan)[49] == [:plan_too_long]
+}
