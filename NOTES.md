@@ -21,3 +21,26 @@
 5. A train that's shown as ready stands complete on its track, and the plan won't touch it again.
 6. Moves change the yard only as far as the crew reported them, and never twice.
 7. A crew works only from a plan that a foreman accepted, for the yard as it really is.
+
+## Other rules
+
+- Names and wagon numbers are compared exactly, with their case and spaces. No check digit is tested.
+- A list is taken even if some of its trains don't match the yard, since their wagons may yet arrive.
+  Two trains with one name have the whole list refused.
+- If two trains want a wagon or a track, one that already stands complete keeps it. Otherwise the
+  earlier gets it, if it passes the check against the yard, even when no moves are then found for it.
+- A second train for the same track is planned once the first has been taken off the list.
+- A train that has left shows as `no_plan`, with unknown wagons, until it's taken off the list.
+- Trains are assembled in the list's order. A plan never touches the track of a train that was ready
+  when it was made. In a tight yard it may borrow the track of one that it assembled itself, which is
+  then ready only after that, and so perhaps after a later train.
+- A plan ends with the locomotive empty, unless there was no room for its wagons at the start. A
+  train that would leave other wagons nowhere to stand isn't planned.
+- The planner stops digging for a train after 5,000 moves, and starts no more trains once a plan has
+  50,000.
+- Only the latest plan is kept. A new plan, yard or train list drops it, and its id then gets 404.
+- From a plan's acceptance to the crew's final report, the yard, the trains and the plan can't be
+  replaced. To call a plan off, the crew or a foreman reports its last completed move, which may be 0.
+- Repeating an acceptance of a plan that wasn't stopped, or the latest report, changes nothing. After
+  a final report any other is refused, so a wrong one is put right by recording the yard.
+- Nobody joins by themselves. The admin chooses each first password, and has no job in the yard.
