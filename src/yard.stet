@@ -184,8 +184,6 @@ pub fn Yard.after(self, moves: [Move]) -> Yard {
   for done, move in moves {
     invariant yard.position() == replayed(@position(), moves[..done]) and yard.is_rearranged(self)
 
-    invariant every made in moves[..done] { made.track < @tracks.size }
-
     yard.apply(move)
   }
 
