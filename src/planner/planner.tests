@@ -175,3 +175,37 @@ test "once a plan has 50,000 moves, the other trains are reported" {
   expect 50_000 <= plan.moves.size < 56_000
   expect kinds(plan)[0] == [] and kinds(plan)[49] == [:plan_too_long]
 }
+
+type Few = Int where 0 <= it <= 5
+
+// Uneven tracks, a loaded locomotive, and trains that overlap or ask for what isn't there. The
+// first of `capacities` is the locomotive's.
+test "any yard and list gets a plan, which spares the trains that are ready" (
+  seed: u64,
+  capacities: [Few; 5],
+) {
+  set_time_limit(120s)
+  var rng = random.new(seed), letters = "abcdefghijklmnopqrstuvwxyz".char_list(), used = 0
+  var cuts = List<Text>()
+  for capacity in capacities {
+    size = rng.below(capacity + 1)
+    cuts.push(letters[used..used + size].map(letter => "{letter}").join(""))
+    used += size
+  }
+
+  yard = yard_of(
+    capacities[0],
+    List.filled_by(4, at => (Int(capacities[at + 1]), cuts[at + 1][..])),
+    coupled: cuts[0],
+  )
+  trains = List.filled_by(4, _ => {
+    drawn = List.filled_by(1 + rng.below(2), _ => "{letters[rng.below(used + 1)]}")
+    train(rng.below(5), drawn.join(""))
+  })
+
+  plan = make_plan(yard, trains)
+  for at, problems in check_trains(trains, yard) {
+    if problems.is_empty() and trains[at].stands_in(yard) { expect plan.ready_after(at) == 0 }
+    expect plan.is_ready(at, plan.moves.size, end_of(plan)) == plan.problems[at].is_empty()
+  }
+}
