@@ -73,13 +73,14 @@ locomotive, 32 bytes to a name or a wagon's number, and 2 MB to a request.
 - No yard, whether stored or shown after a move, has an overfull track, an overloaded locomotive or
   a wagon in two places. No move adds or loses a wagon.
 - A move only changes where the line of wagons on one track is uncoupled, so none is taken from
-  behind another. A move is refused just when it would break a limit or has no wagons to move.
+  behind another. A move is refused just when it would break a limit, or its track or its wagons
+  aren't there.
 - A train that `GET /trains` calls ready stands on its track, in order, with nothing else there, and
   no move still to come is on that track. A train that the latest plan left out is `no_plan`.
 - A report changes the yard only under an accepted plan, and leaves it as that plan's start with
   exactly the reported moves made. It can't go backward, and a refused one changes nothing.
-- A plan is accepted only for the yard and the trains as they are, and isn't replaced while the crew
-  is at work on it.
+- A plan is accepted only for the yard and the trains as they are. None of the three is replaced
+  while the crew is at work.
 
 These are about the functions in src/yard.stet, src/plan.stet and src/shift.stet. The routes that
 call them and write the JSON are only tested.

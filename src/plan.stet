@@ -1,7 +1,7 @@
 // A checked plan. Whatever the planner proposes becomes a Plan only by being replayed here, so
 // nothing that's shown or accepted rests on the planner's being right.
-import ./trains { Problem, Train }
-import ./yard { Move, Position, Yard, replayed }
+import ./trains { Problem, Train, stands_at }
+import ./yard { Move, Yard, replayed }
 
 // What the planner proposes. It has a list of problems for each train, which is empty if the moves
 // assemble that train.
@@ -27,12 +27,6 @@ pub type Plan {
   claim every at, train in @trains {
     not @problems[at].is_empty() or stands_at(train, @start, replayed(@start.position(), @moves))
   }
-
-spec fn stands_at(train: Train, yard: Yard, position: Position) -> Bool {
-  any at, track in yard.tracks {
-    track.name == train.track and position.tracks.get(at) == some(train.wagons)
-  }
-}
 
 pub fn Plan.new(take draft: Draft) -> Plan {
   Draft { start, trains, moves, problems } = take draft

@@ -28,7 +28,7 @@ pub type Shift {
     work.done == 0 and work.plan.start == @yard
   }
 
-  // Nothing replaces a plan, or the yard and the trains that it's for, while the crew works on it.
+  // Nothing replaces a plan, or takes back its reported moves, while the crew works on it.
   claim every method {
     if (old @work) is some(was) and was.stage is :accepted {
       @work is some(work) and work.id == was.id and work.plan == was.plan and work.done >= was.done
@@ -59,6 +59,7 @@ pub fn Shift.is_crew_at_work(self) -> Bool { @work?.stage == :accepted }
 // undo a change that they haven't seen.
 pub fn Shift.record_yard(edit self, take yard: Yard, seen_revision: Int) {
   claim if succeeds { seen_revision == old @revision and @yard == old yard }
+  claim if (old self).is_crew_at_work() { self == old self }
 
   if @is_crew_at_work() { fail Refusal.crew_at_work }
   if seen_revision != @revision { fail Refusal.yard_changed }

@@ -1,6 +1,6 @@
 // The wanted trains, and checking them against the yard.
 import json { Json }
-import ./yard { Name, Yard }
+import ./yard { Name, Position, Yard }
 
 pub const max_trains = 200
 
@@ -11,7 +11,16 @@ pub data Train is Json { name: Name, track: Name, wagons: TrainWagons }
 
 // Whether the train's track holds its wagons, in order, and no others.
 pub fn Train.stands_in(self, yard: Yard) -> Bool {
+  claim result == stands_at(self, yard, yard.position())
+
   yard.tracks.any(track => track.name == @track and track.wagons == @wagons)
+}
+
+// The same for claims, with the yard's wagons standing as in `position`.
+pub spec fn stands_at(train: Train, yard: Yard, position: Position) -> Bool {
+  any at, track in yard.tracks {
+    track.name == train.track and position.tracks.get(at) == some(train.wagons)
+  }
 }
 
 pub type ProblemKind =
