@@ -33,6 +33,15 @@ pub type Yard { pub readonly locomotive: Locomotive, pub readonly tracks: List<T
   claim every track in @tracks { track.wagons.size <= track.capacity }
   claim every wagon: Name { places_of(wagon, @locomotive, @tracks) <= 1 }
 
+  // Moves and trains name their tracks, so a name has to mean just one.
+  claim have_distinct_names(@tracks)
+
+pub spec fn have_distinct_names(tracks: [Track]) -> Bool {
+  every later in 0..tracks.size {
+    every earlier in 0..later { tracks[earlier].name != tracks[later].name }
+  }
+}
+
 // How many places a wagon is in.
 pub spec fn places_of(wagon: Name, locomotive: Locomotive, tracks: [Track]) -> Int {
   locomotive.wagons.count_of(wagon) + tracks.sum(track => track.wagons.count_of(wagon))
@@ -40,7 +49,19 @@ pub spec fn places_of(wagon: Name, locomotive: Locomotive, tracks: [Track]) -> I
 
 pub fn Yard.empty() -> Yard { Yard { locomotive: Locomotive { limit: 0 }, tracks: [] } }
 
+// The layout could be a real yard's, and isn't too large.
+spec fn Layout.is_possible(self) -> Bool {
+  wagons = @locomotive.wagons + @tracks.flat_map(track => track.wagons)
+  @tracks.size <= max_tracks
+    and wagons.size <= max_wagons
+    and @locomotive.wagons.size <= @locomotive.limit
+    and (every track in @tracks { track.wagons.size <= track.capacity })
+    and have_distinct_names(@tracks)
+    and are_distinct(wagons)
+}
+
 pub fn Yard.new(take layout: Layout) -> Yard {
+  claim succeeds == (old layout).is_possible()
   claim if succeeds {
     result.locomotive == (old layout).locomotive and result.tracks == (old layout).tracks
   }
@@ -63,12 +84,14 @@ pub fn Yard.new(take layout: Layout) -> Yard {
 }
 
 pub fn all_wagons(locomotive: Locomotive, tracks: [Track]) -> List<Name> {
+  claim result == locomotive.wagons + tracks.flat_map(track => track.wagons)
   claim every wagon: Name {
     result.count_of(wagon) == places_of(wagon, locomotive, tracks)
   }
 
   var wagons = copy locomotive.wagons
   for at, track in tracks {
+    invariant wagons == locomotive.wagons + tracks[..at].flat_map(each => each.wagons)
     invariant every wagon: Name {
       wagons.count_of(wagon) == places_of(wagon, locomotive, tracks[..at])
     }
@@ -79,8 +102,15 @@ pub fn all_wagons(locomotive: Locomotive, tracks: [Track]) -> List<Name> {
   wagons
 }
 
+pub spec fn are_distinct(names: [Name]) -> Bool {
+  every later in 0..names.size {
+    every earlier in 0..later { names[earlier] != names[later] }
+  }
+}
+
 // Returns the first name that comes a second time.
 pub fn first_repeat(names: [Name]) -> Text? {
+  claim (result is none) == are_distinct(names)
   claim if result is none {
     every name: Name { names.count_of(name) <= 1 }
   }
@@ -88,6 +118,8 @@ pub fn first_repeat(names: [Name]) -> Text? {
   var seen = Set<Text>()
   for at, name in names {
     invariant every other: Name { names[..at].count_of(other) == Int(seen.has(other)) }
+    invariant every other: Name { seen.has(other) == names[..at].has(other) }
+    invariant are_distinct(names[..at])
 
     if seen.has(name) { return name }
     seen.add(name)
