@@ -22,13 +22,30 @@ pub type Plan {
 }
   claim @problems.size == @trains.size
   claim every move in @moves { move.track < @start.tracks.size }
+  claim @start.allows_all(@moves)
 
   // Each train is either reported, or stands complete at the end.
   claim every at, train in @trains {
     not @problems[at].is_empty() or stands_at(train, @start, replayed(@start.position(), @moves))
   }
 
+// Its moves are legal, and they assemble each train that it doesn't report.
+spec fn Draft.is_right(self) -> Bool {
+  end = replayed(@start.position(), @moves)
+  @start.allows_all(@moves) and @problems.size == @trains.size and every at, train in @trains {
+    not @problems[at].is_empty() or stands_at(train, @start, end)
+  }
+}
+
 pub fn Plan.new(take draft: Draft) -> Plan {
+  claim succeeds == (old draft).is_right()
+  claim if succeeds {
+    result.start == (old draft).start
+      and result.trains == (old draft).trains
+      and result.moves == (old draft).moves
+      and result.problems == (old draft).problems
+  }
+
   Draft { start, trains, moves, problems } = take draft
   end = start.after(moves) catch _ { fail BadDraft.illegal_move }
   if problems.size != trains.size { fail BadDraft.train_left_out }
@@ -42,6 +59,7 @@ pub fn Plan.new(take draft: Draft) -> Plan {
 // Returns the yard once the first `done` moves have been made.
 pub fn Plan.yard_after(self, done: Size) -> Yard {
   require done <= @moves.size
+  claim never panics
   claim result.position() == replayed(@start.position(), @moves[..done])
   claim result.is_rearranged(@start)
 

@@ -158,12 +158,17 @@ pub spec fn replayed(start: Position, moves: [Move]) -> Position {
   moved(replayed(start, moves[..moves.size - 1]), last)
 }
 
-spec fn Yard.allows(self, move: Move) -> Bool {
-  if move.track >= @tracks.size or move.count == 0 { return false }
+// Whether a move is legal in this yard, with its wagons standing as in `position`.
+pub spec fn Yard.allows(self, position: Position, move: Move) -> Bool {
+  if move.track >= min(@tracks.size, position.tracks.size) or move.count == 0 { return false }
   change = if move.direction is :pull { Int(move.count) } else { -move.count }
-  track = @tracks[move.track]
-  0 <= @locomotive.wagons.size + change <= @locomotive.limit
-    and 0 <= track.wagons.size - change <= track.capacity
+  0 <= position.coupled.size + change <= @locomotive.limit
+    and 0 <= position.tracks[move.track].size - change <= @tracks[move.track].capacity
+}
+
+// Each move is legal once those before it have been made.
+pub spec fn Yard.allows_all(self, moves: [Move]) -> Bool {
+  every at, move in moves { @allows(replayed(@position(), moves[..at]), move) }
 }
 
 // The two have the same tracks, limits and wagons, wherever those stand.
@@ -179,7 +184,7 @@ pub spec fn Yard.is_rearranged(self, other: Yard) -> Bool {
 }
 
 pub fn Yard.apply(edit self, move: Move) {
-  claim succeeds == (old self).allows(move)
+  claim succeeds == (old self).allows((old self).position(), move)
   claim if succeeds { @position() == moved((old self).position(), move) } else { self == old self }
   claim @is_rearranged(old self)
 
@@ -206,6 +211,7 @@ pub fn Yard.apply(edit self, move: Move) {
 
 // Returns the yard as these moves leave it, or fails at the first that can't be made.
 pub fn Yard.after(self, moves: [Move]) -> Yard {
+  claim succeeds == @allows_all(moves)
   claim if succeeds { result.position() == replayed(@position(), moves) }
   claim if succeeds { result.is_rearranged(self) }
   claim if succeeds {
@@ -215,6 +221,7 @@ pub fn Yard.after(self, moves: [Move]) -> Yard {
   var yard = copy self
   for done, move in moves {
     invariant yard.position() == replayed(@position(), moves[..done]) and yard.is_rearranged(self)
+    invariant @allows_all(moves[..done])
 
     yard.apply(move)
   }
