@@ -1,6 +1,6 @@
 // The wanted trains, and checking them against the yard.
 import json { Json }
-import ./yard { Name, Position, Yard }
+import ./yard { Name, Position, Yard, are_distinct, places_of }
 
 pub const max_trains = 200
 
@@ -23,6 +23,50 @@ pub spec fn stands_at(train: Train, yard: Yard, position: Position) -> Bool {
   }
 }
 
+// The yard has the train's track, which is long enough, and each of its wagons, listed once.
+pub spec fn Train.suits(self, yard: Yard) -> Bool {
+  (any track in yard.tracks { track.name == @track and @wagons.size <= track.capacity })
+    and are_distinct(@wagons)
+    and every wagon in @wagons { places_of(wagon, yard.locomotive, yard.tracks) > 0 }
+}
+
+// The two want the same track, or the same wagon.
+pub spec fn Train.clashes_with(self, other: Train) -> Bool {
+  @track == other.track or any wagon in @wagons { other.wagons.has(wagon) }
+}
+
+// Another train has the same track and the same wagons.
+pub spec fn Train.is_copy_of_any(self, others: [Train]) -> Bool {
+  any other in others { other.track == @track and other.wagons == @wagons }
+}
+
+proof fn standing_train_suits(train: Train, yard: Yard) {
+  require stands_at(train, yard, yard.position())
+  claim train.suits(yard)
+
+  if yard.tracks.find_where(track => track.name == train.track and track.wagons == train.wagons)
+      is some(at) {
+    prove every wagon in train.wagons { places_of(wagon, yard.locomotive, yard.tracks) > 0 }
+    prove every wagon in train.wagons {
+      train.wagons.count_of(wagon) <= places_of(wagon, yard.locomotive, yard.tracks)
+    }
+
+    prove every later in 0..train.wagons.size {
+      every earlier in 0..later { train.wagons[earlier] != train.wagons[later] }
+    }
+  }
+}
+
+// Two trains that stand complete in one yard clash only if one is a copy of the other.
+pub proof fn standing_trains_are_apart(a: Train, b: Train, yard: Yard) {
+  require stands_at(a, yard, yard.position()), stands_at(b, yard, yard.position())
+  claim if a.clashes_with(b) { a.track == b.track and a.wagons == b.wagons }
+
+  if a.wagons.first_where(wagon => b.wagons.has(wagon)) is some(wagon) {
+    prove places_of(wagon, yard.locomotive, yard.tracks) <= 1
+  }
+}
+
 pub type ProblemKind =
   | unknown_track
   | longer_than_track
@@ -38,17 +82,83 @@ pub type ProblemKind =
 // A reason why a train has no plan. `taken_by` is the train that has the track or the wagon.
 pub data Problem is Json { kind: ProblemKind, wagon: Name? = none, taken_by: Name? = none }
 
-// Returns each train's problems. The trains that have none share no track and no wagon.
-//
-// If two want the same, one that already stands complete keeps it, and otherwise the earlier gets
-// it. A train that has a problem takes nothing from the others.
+// A train's place in the queue for tracks and wagons. Those that already stand complete come first,
+// and otherwise they're in the list's order.
+spec fn place_of(trains: [Train], at: Int, yard: Yard) -> Int {
+  is_standing = trains.get(at) is some(train) and stands_at(train, yard, yard.position())
+  if is_standing { at } else { trains.size + at }
+}
+
+// One of the trains that come before `place` in that queue has no problems, and clashes with this.
+spec fn Train.loses_to(
+  self,
+  trains: [Train],
+  problems: [List<Problem>],
+  yard: Yard,
+  place: Int,
+) -> Bool {
+  any at, other in trains {
+    place_of(trains, at, yard) < place and problems.get(at)?.size == 0 and @clashes_with(other)
+  }
+}
+
+// Each train that comes before `place` has no problems just when it suits the yard, and loses
+// nothing to one ahead of it.
+spec fn are_checked(trains: [Train], problems: [List<Problem>], yard: Yard, place: Int) -> Bool {
+  problems.size == trains.size and every at, train in trains {
+    own_place = place_of(trains, at, yard)
+    passes = train.suits(yard) and not train.loses_to(trains, problems, yard, own_place)
+    if own_place < place { problems[at].is_empty() == passes }
+  }
+}
+
+// Returns each train's problems.
 pub fn check_trains(trains: [Train], yard: Yard) -> List<List<Problem>> {
   claim result.size == trains.size
+  claim are_checked(trains, result, yard, 2 * trains.size)
+
+  // A train that passes names only what's in the yard, and shares no track or wagon with another.
+  claim every at, train in trains {
+    if result[at].is_empty() {
+      train.suits(yard) and every other in 0..at {
+        if result[other].is_empty() { not train.clashes_with(trains[other]) }
+      }
+    }
+  }
+
+  // A train that stands complete passes, unless the list has an earlier copy of it.
+  claim every at, train in trains {
+    if train.stands_in(yard) and not train.is_copy_of_any(trains[..at]) { result[at].is_empty() }
+  } by {
+    standing_train_suits(train, yard)
+    prove every other in trains {
+      if other.stands_in(yard) and train.clashes_with(other) {
+        train.track == other.track and train.wagons == other.wagons
+      }
+    } by {
+      standing_trains_are_apart(train, other, yard)
+    }
+  }
 
   var bookings = Bookings.new(yard), problems = List.filled(trains.size, List<Problem>())
-  for at in List.filled_by(trains.size, at => at).sorted_by(at => not trains[at].stands_in(yard)) {
-    problems[at] = bookings.problems_of(trains[at], yard)
-    if problems[at].is_empty() { bookings.add(trains[at]) }
+  for round, is_standing in [true, false] {
+    invariant are_checked(trains, problems, yard, round * trains.size)
+    invariant every each in trains {
+      bookings.has_part_of(each) == each.loses_to(trains, problems, yard, round * trains.size)
+    }
+
+    for at, train in trains {
+      spec place = round * trains.size + at
+
+      invariant are_checked(trains, problems, yard, place)
+      invariant every each in trains {
+        bookings.has_part_of(each) == each.loses_to(trains, problems, yard, place)
+      }
+
+      if train.stands_in(yard) != is_standing { continue }
+      problems[at] = bookings.problems_of(train, yard)
+      if problems[at].is_empty() { bookings.add(train) }
+    }
   }
 
   problems
@@ -61,16 +171,37 @@ type Bookings {
   wagons: Map<Name, Name> = Map(),
 }
 
+spec fn Bookings.knows_wagons_of(self, yard: Yard) -> Bool {
+  every wagon: Name {
+    @known_wagons.has(wagon) == (places_of(wagon, yard.locomotive, yard.tracks) > 0)
+  }
+}
+
+spec fn Bookings.has_part_of(self, train: Train) -> Bool {
+  @tracks.has(train.track) or any wagon in train.wagons { @wagons.has(wagon) }
+}
+
 fn Bookings.new(from: Yard) -> Bookings {
+  claim result.knows_wagons_of(from) and result.tracks.is_empty() and result.wagons.is_empty()
+
   Bookings { known_wagons: Set.of(yard.all_wagons(from.locomotive, from.tracks)) }
 }
 
 fn Bookings.add(edit self, train: Train) {
+  claim identical(@known_wagons, old @known_wagons)
+  claim every other: Train {
+    @has_part_of(other) == ((old self).has_part_of(other) or other.clashes_with(train))
+  }
+
   @tracks[train.track] = train.name
   for wagon in train.wagons { @wagons[wagon] = train.name }
 }
 
 fn Bookings.problems_of(self, train: Train, yard: Yard) -> List<Problem> {
+  claim if @knows_wagons_of(yard) {
+    result.is_empty() == (train.suits(yard) and not @has_part_of(train))
+  }
+
   var problems = List<Problem>()
   if yard.tracks.first_where(track => track.name == train.track) is some(track) {
     if train.wagons.size > track.capacity { problems.push(Problem { kind: :longer_than_track }) }
@@ -82,8 +213,15 @@ fn Bookings.problems_of(self, train: Train, yard: Yard) -> List<Problem> {
     problems.push(Problem { kind: :track_taken, taken_by: other })
   }
 
+  spec is_track_free = problems.is_empty()
   var seen = Set<Name>()
-  for wagon in train.wagons {
+  for at, wagon in train.wagons {
+    invariant every other: Name { seen.has(other) == train.wagons[..at].has(other) }
+    invariant problems.is_empty()
+      == (is_track_free and are_distinct(train.wagons[..at]) and every other in train.wagons[..at] {
+        @known_wagons.has(other) and not @wagons.has(other)
+      })
+
     if seen.has(wagon) {
       problems.push(Problem { kind: :wagon_listed_twice, wagon })
     } else if not @known_wagons.has(wagon) {

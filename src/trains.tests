@@ -29,3 +29,13 @@ test "a train that already stands keeps its track and its wagons" {
   expect kinds([train(1, "ad"), train(1, "d")]) == [[:track_taken, :wagon_taken], []]
   expect kinds([train(1, "d"), train(1, "d")]) == [[], [:track_taken, :wagon_taken]]
 }
+
+test "a problem names its wagon, and the train that has what's wanted" {
+  yard = yard_of(2, [(3, "abc"), (4, "")])
+  expect check_trains([train(1, "ab"), train(1, "bxcc")], yard)[1] == [
+    Problem { kind: :track_taken, taken_by: "ab" },
+    Problem { kind: :wagon_taken, wagon: "b", taken_by: "ab" },
+    Problem { kind: :unknown_wagon, wagon: "x" },
+    Problem { kind: :wagon_listed_twice, wagon: "c" },
+  ]
+}
