@@ -2,7 +2,7 @@
 import server/store
 import ./plan { Plan }
 import ./trains { Problem, Train, check_trains, max_trains }
-import ./yard { Yard, first_repeat, replayed }
+import ./yard { Yard, are_distinct, first_repeat, replayed }
 
 // The crew is at work while a plan is `accepted`. Its report ends that, as `stopped` or
 // `completed`.
@@ -26,6 +26,19 @@ pub type Shift {
   // Until a plan is accepted, it starts from the yard as it is.
   claim if @work is some(work) and work.stage is :proposed {
     work.done == 0 and work.plan.start == @yard
+  }
+
+  // From then on, the yard is the plan's with just the reported moves made.
+  claim if @work is some(work) { @yard == work.plan.yard_after(work.done) }
+
+  claim if @work is some(work) and work.stage is not :proposed {
+    (work.stage is :completed) == (work.done == work.plan.moves.size)
+  }
+
+  // A revision never stands for two different yards, so whoever sends one has seen the yard as it
+  // is.
+  claim every method {
+    @revision > old @revision or (@revision == old @revision and @yard == old @yard)
   }
 
   // Nothing replaces a plan, or takes back its reported moves, while the crew works on it.
@@ -53,13 +66,21 @@ pub type Refusal =
   | already_further
 
 // While it is, the wagons may not be where the yard says.
-pub fn Shift.is_crew_at_work(self) -> Bool { @work?.stage == :accepted }
+pub fn Shift.is_crew_at_work(self) -> Bool {
+  claim result == (@work is some(work) and work.stage is :accepted)
+
+  @work?.stage == :accepted
+}
 
 // Replaces the yard. `seen_revision` is the one that the caller started from, so that they can't
 // undo a change that they haven't seen.
 pub fn Shift.record_yard(edit self, take yard: Yard, seen_revision: Int) {
-  claim if succeeds { seen_revision == old @revision and @yard == old yard }
-  claim if (old self).is_crew_at_work() { self == old self }
+  claim succeeds == (seen_revision == old @revision and not (old self).is_crew_at_work())
+  claim if succeeds {
+    @yard == old yard and @revision > seen_revision and @trains == old @trains and @work is none
+  } else {
+    self == old self
+  }
 
   if @is_crew_at_work() { fail Refusal.crew_at_work }
   if seen_revision != @revision { fail Refusal.yard_changed }
@@ -71,7 +92,12 @@ pub fn Shift.record_yard(edit self, take yard: Yard, seen_revision: Int) {
 // Replaces the list of wanted trains. One that doesn't match the yard is kept, and is reported by
 // `standings`, since its wagons may yet arrive.
 pub fn Shift.list_trains(edit self, take trains: List<Train>) {
-  claim @yard == old @yard
+  claim @yard == old @yard and @revision == old @revision
+  claim succeeds
+    == (not (old self).is_crew_at_work()
+      and (old trains).size <= max_trains
+      and are_distinct((old trains).map(train => train.name)))
+  claim if succeeds { @trains == old trains and @work is none } else { self == old self }
 
   if @is_crew_at_work() { fail Refusal.crew_at_work }
   if trains.size > max_trains { fail Refusal.too_many_trains }
@@ -82,8 +108,16 @@ pub fn Shift.list_trains(edit self, take trains: List<Train>) {
 
 // Makes this the latest plan.
 pub fn Shift.propose(edit self, id: Str, take plan: Plan) {
-  claim @yard == old @yard
-  claim if succeeds { @work?.stage == :proposed }
+  claim @yard == old @yard and @revision == old @revision and @trains == old @trains
+  claim succeeds
+    == (not (old self).is_crew_at_work()
+      and (old plan).start == @yard
+      and (old plan).trains == @trains)
+  claim if succeeds {
+    @work is some(work) and work.id == id and work.plan == old plan and work.stage is :proposed
+  } else {
+    self == old self
+  }
 
   if @is_crew_at_work() { fail Refusal.crew_at_work }
   if plan.start != @yard or plan.trains != @trains { fail Refusal.plan_outdated }
@@ -92,9 +126,19 @@ pub fn Shift.propose(edit self, id: Str, take plan: Plan) {
 
 // Hands a plan to the crew. Accepting it again changes nothing.
 pub fn Shift.accept(edit self, id: Str) {
-  claim @yard == old @yard
+  claim @yard == old @yard and @revision == old @revision
+  claim succeeds == ((old @work) is some(was) and was.id == id and was.stage is not :stopped)
   claim if self != old self {
     @work is some(work) and work.id == id and work.done == 0 and work.plan.start == @yard
+  }
+
+  // The crew is then at work on the plan that the foreman saw, unless it has no moves.
+  claim if (old @work) is some(was) and was.id == id and was.stage is :proposed {
+    @work is some(work)
+      and work.plan == was.plan
+      and work.stage == if was.plan.moves.is_empty() { Stage.completed } else { :accepted }
+  } else {
+    self == old self
   }
 
   var work = copy @work_named(id)
@@ -124,6 +168,24 @@ pub fn Shift.report(edit self, id: Str, last_move: Size, still_working: Bool) {
   // The crew can always report any move from the last one that it reported.
   claim if (old @work) is some(was) and was.id == id and was.stage is :accepted {
     succeeds == (was.done <= last_move <= was.plan.moves.size)
+  }
+
+  // A crew that got no reply can send its report again, and nothing moves twice.
+  claim if (old @work) is some(was) and was.id == id and was.done == last_move {
+    if was.stage is :completed
+        or was.stage == if still_working { Stage.accepted } else { :stopped } {
+      succeeds and self == old self
+    }
+  }
+
+  // The yard stays the crew's just while they say that they're working and have moves left.
+  claim if succeeds {
+    @work is some(work) and work.id == id and work.plan == (old @work)?.plan and match work.stage {
+      :proposed => false
+      :accepted => still_working and last_move < work.plan.moves.size
+      :stopped => not still_working and last_move < work.plan.moves.size
+      :completed => last_move == work.plan.moves.size
+    }
   }
 
   var work = copy @work_named(id)
