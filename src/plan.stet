@@ -70,7 +70,12 @@ pub fn Plan.yard_after(self, done: Size) -> Yard {
 pub fn Plan.ready_after(self, train_at: Size) -> Size? {
   require train_at < @trains.size
   claim (result is none) == not @problems[train_at].is_empty()
-  claim if result is some(done) { @leaves_alone(@trains[train_at], done) }
+
+  // It's the number of the last move on the train's track.
+  claim if result is some(needed) {
+    needed <= @moves.size
+      and every done: Size { @leaves_alone(@trains[train_at], done) == (done >= needed) }
+  }
 
   if not @problems[train_at].is_empty() { return none }
   track = @trains[train_at].track
@@ -82,11 +87,10 @@ pub fn Plan.ready_after(self, train_at: Size) -> Size? {
 // happens to stand there, with no plan or with moves still to come on its track, isn't.
 pub fn Plan.is_ready(self, train_at: Size, done: Size, yard: Yard) -> Bool {
   require train_at < @trains.size
-  claim if result {
-    @problems[train_at].is_empty()
+  claim result
+    == (@problems[train_at].is_empty()
       and @trains[train_at].stands_in(yard)
-      and @leaves_alone(@trains[train_at], done)
-  }
+      and @leaves_alone(@trains[train_at], done))
 
   @ready_after(train_at) is some(needed) and needed <= done and @trains[train_at].stands_in(yard)
 }
@@ -96,6 +100,20 @@ pub spec fn Plan.leaves_alone(self, train: Train, done: Int) -> Bool {
   every at, move in @moves {
     at < done or @start.tracks.get(move.track)?.name != some(train.track)
   }
+}
+
+// A planned train stands complete from the last move on its track, and not only at the plan's end.
+pub proof fn stands_once_left_alone(plan: Plan, train_at: Size, done: Size) {
+  require train_at < plan.trains.size, done <= plan.moves.size
+  require plan.problems[train_at].is_empty(), plan.leaves_alone(plan.trains[train_at], done)
+  claim stands_at(
+    plan.trains[train_at],
+    plan.start,
+    replayed(plan.start.position(), plan.moves[..done]),
+  )
+  decreases plan.moves.size - done
+
+  if done < plan.moves.size { stands_once_left_alone(plan, train_at, done + 1) }
 }
 
 // A plan is saved as its draft, and is checked again when that's read.

@@ -1,6 +1,6 @@
 // The day's work at the yard, as one value. Its methods are the only ways to change it.
 import server/store
-import ./plan { Plan }
+import ./plan { Plan, stands_once_left_alone }
 import ./trains { Problem, Train, check_trains, max_trains }
 import ./yard { Yard, are_distinct, first_repeat, replayed }
 
@@ -227,10 +227,27 @@ pub fn Shift.standings(self) -> List<Standing> {
     }
   }
 
-  // No move that's still to come is on a ready train's track.
+  // A planned train is ready just when no move that's still to come is on its track.
   claim if @work is some(work) {
     every at, standing in result {
-      if standing.status is :ready { work.plan.leaves_alone(@trains[at], work.done) }
+      (standing.status is :ready)
+        == (work.plan.problems[at].is_empty() and work.plan.leaves_alone(@trains[at], work.done))
+    }
+  }
+
+  // Once the crew has finished, no train is left waiting.
+  claim if @work?.stage == :completed {
+    every standing in result { standing.status is not :waiting }
+  }
+
+  // With no plan, a train has the problems that the check finds, and is ready if it stands
+  // complete.
+  claim if @work is none {
+    every at, standing in result {
+      standing.problems == check_trains(@trains, @yard)[at]
+        and (standing.status is :no_plan) == not standing.problems.is_empty()
+        and (standing.status is :ready)
+          == (@trains[at].stands_in(@yard) and not @trains[at].is_copy_of_any(@trains[..at]))
     }
   }
 
@@ -262,6 +279,24 @@ pub fn Shift.standings(self) -> List<Standing> {
 }
 
 fn Shift.is_ready(self, train_at: Size) -> Bool {
+  require train_at < @trains.size
+  claim result
+    == if @work is some(work) {
+      work.plan.problems[train_at].is_empty()
+        and work.plan.leaves_alone(@trains[train_at], work.done)
+    } else {
+      @trains[train_at].stands_in(@yard)
+    }
+
+  claim if result { @trains[train_at].stands_in(@yard) }
+
   work = @work else return @trains[train_at].stands_in(@yard)
+  prove if work.plan.problems[train_at].is_empty()
+      and work.plan.leaves_alone(@trains[train_at], work.done) {
+    @trains[train_at].stands_in(@yard)
+  } by {
+    stands_once_left_alone(work.plan, train_at, work.done)
+  }
+
   work.plan.is_ready(train_at, work.done, @yard)
 }
