@@ -33,12 +33,33 @@ test "a draft that's wrong doesn't become a plan" {
 
 test "a train that only happens to stand isn't ready" {
   plan = Plan.new(Draft {
-    start: yard_of(2, [(2, "a"), (2, "b")]),
+    start: yard_of(2, [(2, ""), (2, "ab")]),
     trains: [train(0, "a"), train(1, "b")],
-    moves: [pull(0, 1), push(0, 1)],
+    moves: [pull(1, 1), push(0, 1), pull(0, 1), push(0, 1)],
     problems: [[], [Problem { kind: :no_moves_found }]],
   })
 
-  expect not plan.is_ready(0, 0, plan.start) and plan.is_ready(0, 2, plan.yard_after(2))
-  expect not plan.is_ready(1, 2, plan.yard_after(2))
+  expect picture(plan.yard_after(2)) == ": a|b"
+  expect not plan.is_ready(0, 2, plan.yard_after(2)) and plan.is_ready(0, 4, plan.yard_after(4))
+  expect not plan.is_ready(1, 4, plan.yard_after(4))
+}
+
+test "a draft can't touch or leave out a train that's ready" {
+  good = draft()
+  moves = good.moves + [pull(3, 1), push(3, 1)]
+  expect Plan.new(Draft { ..good, moves }) fails :ready_train_disturbed
+
+  var left_out = draft()
+  left_out.problems[2].push(Problem { kind: :no_moves_found })
+  expect Plan.new(left_out) fails :ready_train_disturbed
+}
+
+test "a draft can't count the same wagons as two trains" {
+  var twice = draft()
+  twice.trains.push(Train { ..twice.trains[each(0, 2)], name: "again" })
+  twice.problems.push([])
+  expect Plan.new(twice) fails :copy_planned
+
+  twice.problems[4].push(Problem { kind: :track_taken })
+  expect Plan.new(twice).ready_after(4) is none
 }

@@ -1,7 +1,7 @@
 // The day's work at the yard, as one value. Its methods are the only ways to change it.
 import server/store
 import ./plan { Plan, stands_once_left_alone }
-import ./trains { Problem, Train, check_trains, max_trains }
+import ./trains { Problem, Train, check_trains, max_trains, standing_trains_are_apart }
 import ./yard { Yard, are_distinct, first_repeat, replayed }
 
 // The crew is at work while a plan is `accepted`. Its report ends that, as `stopped` or
@@ -45,6 +45,13 @@ pub type Shift {
   claim every method {
     if (old @work) is some(was) and was.stage is :accepted {
       @work is some(work) and work.id == was.id and work.plan == was.plan and work.done >= was.done
+    }
+  }
+
+  // A train that's ready stays so, through any plan, until the yard or the list is replaced.
+  claim every method except [record_yard, list_trains] {
+    @trains == old @trains and every at, standing in (old self).standings() {
+      if standing.status is :ready { @standings()[at].status is :ready }
     }
   }
 
@@ -225,6 +232,17 @@ pub fn Shift.standings(self) -> List<Standing> {
     if standing.status is :ready {
       @trains[at].stands_in(@yard) and standing.problems.is_empty()
     }
+  }
+
+  // No track or wagon is in two ready trains.
+  claim every at, standing in result {
+    every other in 0..at {
+      if standing.status is :ready and result[other].status is :ready {
+        not @trains[at].clashes_with(@trains[other])
+      }
+    }
+  } by {
+    standing_trains_are_apart(@trains[at], @trains[other], @yard)
   }
 
   // A planned train is ready just when no move that's still to come is on its track.
