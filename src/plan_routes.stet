@@ -9,7 +9,7 @@ import ./refusals
 import ./shift { Shift, Stage, Work }
 import ./state { database }
 import ./trains { Problem }
-import ./yard { Direction, Locomotive, Track }
+import ./yard { Direction, Locomotive, Track, carried, replayed }
 
 pub fn add_routes(edit router: http.Router<Text>) {
   router.write("POST /plans", create)
@@ -34,7 +34,20 @@ data PlanView is Json {
   moves: List<MoveView>,
 }
 
+// Someone who follows this view makes the plan's move at `at`, and can't mistake its track.
+spec fn MoveView.describes(self, plan: Plan, at: Int) -> Bool {
+  move = plan.moves.get(at) else return false
+  @number == at + 1
+    and @direction == move.direction
+    and @count == move.count
+    and every track_at, track in plan.start.tracks {
+      (track.name == @track) == (track_at == move.track)
+    }
+}
+
 fn move_view(plan: Plan, at: Size) -> MoveView {
+  claim result.describes(plan, at)
+
   move = plan.moves[at]
   MoveView {
     number: at + 1,
@@ -45,6 +58,28 @@ fn move_view(plan: Plan, at: Size) -> MoveView {
 }
 
 fn view_of(work: Work) -> PlanView {
+  claim result.id == work.id
+    and result.stage == work.stage
+    and result.last_completed_move == work.done
+  claim result.moves.size == work.plan.moves.size
+  claim every at, move in result.moves { move.describes(work.plan, at) }
+
+  // Each train is listed once: with its problems if it has any, and otherwise as planned.
+  claim result.planned.size + result.unplanned.size == work.plan.trains.size
+  claim every at, train in work.plan.trains {
+    if work.plan.problems[at].is_empty() {
+      any listed in result.planned {
+        listed.name == train.name
+          and listed.track == train.track
+          and work.plan.ready_after(at) == listed.ready_after_move
+      }
+    } else {
+      any listed in result.unplanned {
+        listed.name == train.name and listed.problems == work.plan.problems[at]
+      }
+    }
+  }
+
   plan = work.plan
   var planned = List<PlannedTrain>(), unplanned = List<UnplannedTrain>()
   for at, train in plan.trains {
@@ -112,6 +147,28 @@ fn show_move(_: SignedIn<Text>, request: Request, id: Str, number: Size) -> Insp
 }
 
 fn inspect(plan: Plan, number: Size) -> Inspection {
+  claim succeeds == (number <= plan.moves.size)
+  claim if succeeds {
+    result.locomotive == plan.yard_after(number).locomotive
+      and result.tracks == plan.yard_after(number).tracks
+  }
+
+  claim if succeeds and number == 0 { result.move is none and result.moved_wagons.is_empty() }
+  claim if succeeds and number > 0 {
+    before = replayed(plan.start.position(), plan.moves[..number - 1])
+    result.move is some(move)
+      and move.describes(plan, number - 1)
+      and result.moved_wagons == carried(before, plan.moves[number - 1])
+  }
+
+  claim if succeeds {
+    every name: Text {
+      result.ready_trains.has(name) == any at, train in plan.trains {
+        train.name == name and plan.is_ready(at, number, plan.yard_after(number))
+      }
+    }
+  }
+
   if number > plan.moves.size { fail error.not_found("The plan has no such move.") }
   yard = plan.yard_after(number)
   var ready_trains = List<Text>()
@@ -129,6 +186,21 @@ fn inspect(plan: Plan, number: Size) -> Inspection {
     locomotive: yard.locomotive,
     tracks: yard.tracks,
     ready_trains,
+  }
+}
+
+// Whichever move the crew reported, the yard and its ready trains are those that the foreman saw
+// on inspecting that move.
+pub proof fn report_commits_what_was_inspected(shift: Shift) {
+  claim if shift.work is some(work) {
+    seen = inspect(work.plan, work.done)
+    seen.locomotive == shift.yard.locomotive
+      and seen.tracks == shift.yard.tracks
+      and every name: Text {
+        seen.ready_trains.has(name) == any at, standing in shift.standings() {
+          shift.trains[at].name == name and standing.status is :ready
+        }
+      }
   }
 }
 

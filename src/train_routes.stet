@@ -23,6 +23,16 @@ data TrainView {
 data TrainsView is Json { trains: List<TrainView> }
 
 fn view_of(shift: Shift) -> TrainsView {
+  claim result.trains.size == shift.trains.size
+  claim every at, view in result.trains {
+    (train, standing) = (shift.trains[at], shift.standings()[at])
+    view.name == train.name
+      and view.track == train.track
+      and view.wagons == train.wagons
+      and view.status == standing.status
+      and view.problems == standing.problems
+  }
+
   var trains = List<TrainView>()
   for at, Standing { status, problems } in shift.standings() {
     Train { name, track, wagons } = shift.trains[at]

@@ -229,8 +229,26 @@ pub fn Yard.after(self, moves: [Move]) -> Yard {
   yard
 }
 
+// The wagons that a move takes: those at the track's open end, or the locomotive's last.
+pub spec fn carried(before: Position, move: Move) -> [Name] {
+  from = if move.direction is :pull {
+    before.tracks.get(move.track) else []
+  } else {
+    before.coupled
+  }
+
+  if move.count > from.size { return [] }
+  if move.direction is :pull { from[..move.count] } else { from[from.size - move.count..] }
+}
+
 // Returns the wagons that `move` took, if it's the last move that was made.
 pub fn Yard.just_moved(self, move: Move) -> [Name] {
+  claim every before: Position {
+    if @allows(before, move) and @position() == moved(before, move) {
+      result == carried(before, move)
+    }
+  }
+
   match move.direction {
     :pull => @locomotive.wagons[@locomotive.wagons.size - move.count..]
     :push => @tracks[move.track].wagons[..move.count]
