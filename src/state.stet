@@ -15,6 +15,15 @@ pub State is store.Tables
 pub const database = saved_state.Database<State>.new()
 
 fn State.allows(self, user_id: Str, action: Action) -> Bool {
+  // The rules and the routes both call this, so only a claim would notice a mistake in it.
+  claim result
+    == (@jobs.row(user_id) is some(job) and match action {
+      :record_yard | :make_plan => job is :dispatcher | :foreman
+      :list_trains => job is :dispatcher
+      :accept_plan => job is :foreman
+      :report_moves => job is :crew | :foreman
+    })
+
   access.may(@jobs.get(user_id), action)
 }
 
@@ -31,20 +40,54 @@ pub State is saved_state.Stored {
     State { jobs, shift } = after  // A new field won't compile until it's listed here.
 
     by_admin = tx.role >= access.admin_role or jobs.all_changes(before.jobs, (_, _, _) => false)
-    tx.guard_rule("only the admin gives out jobs", by_admin)
+    kept_by_admin = tx.keeps_rule("only the admin gives out jobs", by_admin)
+    proved require kept_by_admin
 
     yard_action: Action = if before.shift.is_crew_at_work() { :report_moves } else { :record_yard }
     may_change_yard = shift.yard == before.shift.yard or before.allows(tx.user_id, yard_action)
-    tx.guard_rule("the yard is changed only by those whose job it is", may_change_yard)
+    kept_yard = tx.keeps_rule("the yard is changed only by those whose job it is", may_change_yard)
+    proved require kept_yard
 
-    is_newly_accepted = accepted_id(shift) is some(id) and accepted_id(before.shift) != id
+    is_newly_proposed = shift.work?.stage == :proposed and shift.work != before.shift.work
+    may_propose = not is_newly_proposed or before.allows(tx.user_id, :make_plan)
+    kept_proposing = tx.keeps_rule("only a dispatcher or a foreman makes a plan", may_propose)
+    proved require kept_proposing
+
+    is_newly_accepted = (accepted_id(shift) is some(id) and accepted_id(before.shift) != id)
+      or (shift.is_crew_at_work() and not before.shift.is_crew_at_work())
     may_accept = not is_newly_accepted or before.allows(tx.user_id, :accept_plan)
-    tx.guard_rule("only a foreman accepts a plan", may_accept)
+    kept_accepting = tx.keeps_rule("only a foreman accepts a plan", may_accept)
+    proved require kept_accepting
+
+    is_reported = before.shift.is_crew_at_work() and shift != before.shift
+    may_report = not is_reported or before.allows(tx.user_id, :report_moves)
+    kept_reporting = tx.keeps_rule("only the crew or a foreman reports moves", may_report)
+    proved require kept_reporting
 
     may_change_trains =
       shift.trains == before.shift.trains or before.allows(tx.user_id, :list_trains)
-    tx.guard_rule("only a dispatcher lists the trains", may_change_trains)
+    kept_trains = tx.keeps_rule("only a dispatcher lists the trains", may_change_trains)
+    proved require kept_trains
+
+    // Shift's methods keep these two, but a route could put a whole other Shift in its place.
+    is_revised = shift.revision > before.shift.revision
+      or (shift.revision == before.shift.revision and shift.yard == before.shift.yard)
+    kept_revision = tx.keeps_rule("the revision goes up whenever the yard changes", is_revised)
+    proved require kept_revision
+
+    kept_plan = tx.keeps_rule("a crew at work keeps its plan", keeps_crew_plan(before.shift, shift))
+    proved require kept_plan
   }
+}
+
+fn keeps_crew_plan(before: Shift, after: Shift) -> Bool {
+  was = before.work else return true
+  if was.stage is not :accepted { return true }
+  work = after.work else return false
+  work.id == was.id
+    and work.plan == was.plan
+    and work.stage is not :proposed
+    and work.done >= was.done
 }
 
 // The latest plan's id, if it has ever been accepted.

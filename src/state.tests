@@ -51,6 +51,16 @@ fn with_proposed_plan() -> State {
   state
 }
 
+test "only a dispatcher or a foreman makes a plan" {
+  user_id = each("admin", "dispatcher", "foreman", "crew", "")
+  is_proposed = is_allowed(with_proposed_plan(), user_id, state => {
+    plan = planner.make_plan(state.shift.yard, state.shift.trains)
+    state.shift.propose("q", plan) catch _ { panic("it was refused") }
+  })
+
+  expect is_proposed == (user_id is "dispatcher" | "foreman")
+}
+
 test "only a foreman accepts a plan" {
   user_id = each("admin", "dispatcher", "foreman", "crew", "")
   is_accepted = is_allowed(with_proposed_plan(), user_id, state => {
@@ -64,9 +74,43 @@ test "only the crew or a foreman reports moves" {
   var before = with_proposed_plan()
   before.shift.accept("p")
   user_id = each("admin", "dispatcher", "foreman", "crew", "")
+  last_move = each(0, 1)  // Reporting 0 calls the plan off, though the yard doesn't change.
   is_reported = is_allowed(before, user_id, state => {
-    state.shift.report("p", 1, false) catch _ { panic("it was refused") }
+    state.shift.report("p", last_move, false) catch _ { panic("it was refused") }
   })
 
   expect is_reported == (user_id is "crew" | "foreman")
+}
+
+test "only a foreman can put a crew back to work" {
+  var before = with_proposed_plan()
+  before.shift.accept("p")
+  at_work = copy before.shift
+  before.shift.report("p", 0, false)
+  user_id = each("admin", "dispatcher", "foreman", "crew", "")
+  expect is_allowed(before, user_id, state => state.shift = at_work) == (user_id == "foreman")
+}
+
+test "nobody can change the yard without raising its revision" {
+  var before = staffed(), other = Shift.new()
+  before.shift.record_yard(yard_of(1, [(1, "a")]), 0)
+  times = each(0, 1, 2)
+  for revision in 0..times { other.record_yard(yard_of(1, [(1, "b")]), revision) }
+  expect is_allowed(before, "foreman", state => state.shift = other) == (times == 2)
+}
+
+test "nobody can take a plan from a crew that's at work" {
+  var before = with_proposed_plan()
+  var other = copy before.shift
+  before.shift.accept("p")
+  match each("unaccepted", "dropped", "replaced") {
+    "unaccepted" => {}
+    "dropped" => other.list_trains(other.trains)
+    else => {
+      other.propose("q", planner.make_plan(other.yard, other.trains))
+      other.accept("q")
+    }
+  }
+
+  expect not is_allowed(before, "foreman", state => state.shift = other)
 }
