@@ -1,10 +1,10 @@
 // These tests run the real server on a simulated network, disk and clock.
-import json
+import json { Json }
 import tasks
 import server/access_test { Customer }
 import server/request_search
 import server/scenarios { Reply, TestClient, anonymous, as_user, kill, start }
-import ./helpers { layout_of, picture, train }
+import ./helpers { layout_of, picture, train, wagons }
 import ./trains { Train }
 import ./yard { Layout, Yard }
 
@@ -290,6 +290,184 @@ test "whatever fails, a report is committed whole and once" with scenarios {
     expect report(team.crew, address, 3).status() == 200
     yard = team.crew.get("/yard")
     expect picture_in(yard) == "b: c|a|" and yard.int_at("revision") == 2
+  })
+}
+
+test "a crew that's still working keeps the yard, and an earlier reading can't undo its moves"
+    with scenarios {
+  with_server(() => {
+    Team { dispatcher, foreman, crew } = hire_team()
+    address = propose(dispatcher)
+    expect foreman.post("{address}/accept", "").status() == 200
+    earlier = dispatcher.get("/yard").body
+    expect crew.post("{address}/report", `{"last_completed_move":2,"still_working":true}`).body
+      .ends_with(`"stage":"accepted","last_completed_move":2,"moves_left":2}`)
+
+    kill()
+    start([])
+    expect dispatcher.put("/yard", crew.get("/yard").body).text_at("error") == "crew_at_work"
+    expect report(crew, address, 2).text_at("stage") == "stopped"
+    expect dispatcher.put("/yard", earlier).text_at("error") == "yard_changed"
+    expect picture_in(crew.get("/yard")) == ": bc|a|"
+  })
+}
+
+data ShownMove { direction: Text, track: Text, count: Int }
+data ShownPlan is Json { id: Text, moves: List<ShownMove> }
+
+// The yard as a crew sees it, which knows nothing of a plan but the moves that it was shown. Each
+// wagon is a letter, the locomotive moves 3, and each track holds 4.
+data Ground { coupled: Text = "", tracks: List<Text> }
+
+fn Ground.picture(self) -> Text { "{@coupled}: {@tracks.join("|")}" }
+
+// Makes a move one wagon at a time, and returns those that it took.
+fn Ground.shunt(edit self, move: ShownMove) -> Text {
+  at = move.track.to_int() else panic("there's no such track")
+  var taken = ""
+  for _ in 0..move.count {
+    if move.direction == "pull" {
+      wagon = copy @tracks[at][..1]
+      @tracks[at] = copy @tracks[at][1..]
+      @coupled += wagon
+      taken += wagon
+    } else {
+      wagon = copy @coupled[@coupled.size - 1..]
+      @coupled.truncate(@coupled.size - 1)
+      @tracks[at] = wagon + @tracks[at]
+      taken = wagon + taken
+    }
+  }
+
+  expect @coupled.size <= 3 and @tracks[at].size <= 4
+  taken
+}
+
+type Few = Int where 0 <= it <= 3
+
+// A report is for this many moves past the last. `finish` reports them all.
+type Step = record(Bool) | plan | accept | report(Few, Bool) | finish | crash
+type Steps = List<Step> where it.size <= 12
+
+// `stage` is "" while there's no plan.
+data Model {
+  ground: Ground,
+  revision: Int = 1,
+  shown: ShownPlan,
+  stage: Text = "accepted",
+  done: Int = 0,
+}
+
+fn Model.address(self) -> Text { "/plans/{@shown.id}" }
+
+// `is_stale` sends the revision before the present one.
+fn Model.record(edit self, by: TestClient, is_stale: Bool) {
+  reply = by.put("/yard", yard_body(@revision - Int(is_stale), [(4, "ec"), (4, "a"), (4, "db")]))
+  expect reply.status() == if is_stale or @stage == "accepted" { 409 } else { 200 }
+  if reply.status() != 200 { return }
+  @ground = Ground { tracks: ["ec", "a", "db"] }
+  @revision += 1
+  @stage = ""
+}
+
+fn Model.plan(edit self, by: TestClient) {
+  reply = by.post("/plans", "")
+  expect reply.status() == if @stage == "accepted" { 409 } else { 201 }
+  if reply.status() != 201 { return }
+  expect by.get(@address()).status() == 404
+  @shown = json.decode<ShownPlan>(reply.body)
+  @stage = "proposed"
+  @done = 0
+}
+
+fn Model.accept(edit self, by: TestClient) {
+  expect by.post("{@address()}/accept", "").status() == match @stage {
+    "" => 404
+    "stopped" => 409
+    else => 200
+  }
+
+  if @stage == "proposed" {
+    @stage = if @shown.moves.is_empty() { "completed" } else { "accepted" }
+  }
+}
+
+fn Model.report(edit self, by: TestClient, last_move: Int, still_working: Bool) {
+  body = json.object().put("last_completed_move", last_move).put("still_working", still_working)
+  status = by.post("{@address()}/report", body.finish()).status()
+  expect status == match @stage {
+    "" => 404
+    "proposed" => 409
+    _ if last_move > @shown.moves.size => 400
+    "accepted" => 200
+    "stopped" if still_working => 409
+    else => if last_move == @done { 200 } else { 409 }
+  }
+
+  if status != 200 { return }
+  for at in @done..last_move {
+    taken = @ground.shunt(@shown.moves[at])
+    inspected = by.get("{@address()}/moves/{at + 1}")
+    expect picture_in(inspected) == @ground.picture()
+    expect inspected.json_at("moved_wagons") == json.encode(wagons(taken))
+  }
+
+  if last_move > @done { @revision += 1 }
+  @done = last_move
+  @stage = if @done == @shown.moves.size {
+    "completed"
+  } else if still_working {
+    "accepted"
+  } else {
+    "stopped"
+  }
+}
+
+// The status of a train that can be assembled.
+fn Model.status(self, track: Int, letters: Str) -> Text {
+  is_left_alone = @stage == "" or @shown.moves[@done..].all(move => move.track != "{track}")
+  if is_left_alone and @ground.tracks[track] == letters { "ready" } else { "waiting" }
+}
+
+test "the server agrees with a crew that makes the moves it's shown" (steps: Steps) with scenarios {
+  set_time_limit(120s)
+  with_server(() => {
+    Team { dispatcher, foreman, crew } = hire_team()
+    expect dispatcher.put("/yard", yard_body(0, [(4, "abcd"), (4, "e"), (4, "")])).status() == 200
+    list = trains_body([train(2, "bc"), train(0, "x"), train(1, "da")])
+    expect dispatcher.put("/trains", list).status() == 200
+    shown = json.decode<ShownPlan>(dispatcher.post("/plans", "").body)
+    var model = Model { ground: Ground { tracks: ["abcd", "e", ""] }, shown }
+    model.accept(foreman)
+
+    for step in steps {
+      match step {
+        :record(is_stale) => model.record(dispatcher, is_stale)
+        :plan => model.plan(dispatcher)
+        :accept => model.accept(foreman)
+        :report(more, still_working) => model.report(crew, model.done + more, still_working)
+        :finish => model.report(crew, model.shown.moves.size, false)
+        :crash => {
+          kill()
+          start([])
+        }
+      }
+
+      yard = crew.get("/yard")
+      expect picture_in(yard) == model.ground.picture()
+        and yard.int_at("revision") == model.revision
+      statuses = statuses_in(crew.get("/trains"))
+      expect statuses == [model.status(2, "bc"), "no_plan", model.status(1, "da")]
+      if model.stage == "completed" { expect statuses == ["ready", "no_plan", "ready"] }
+
+      latest = crew.get("/plans/latest")
+      if model.stage == "" {
+        expect latest.status() == 404
+      } else {
+        expect latest.text_at("stage") == model.stage
+        expect latest.int_at("last_completed_move") == model.done
+      }
+    }
   })
 }
 
