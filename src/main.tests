@@ -106,6 +106,10 @@ test "a yard that can't be real is refused, with the reason" with scenarios {
     twice = dispatcher.put("/yard", yard_body(0, [(3, "ab"), (2, "b")]))
     expect twice.status() == 400 and twice.text_at("message") == "Wagon b is in two places."
     expect dispatcher.put("/yard", yard_body(0, [(1, "ab")])).text_at("error") == "track_overfull"
+    loaded = `{"revision":0,"locomotive":{"limit":1,"wagons":["a","b"]},"tracks":[]}`
+    expect dispatcher.put("/yard", loaded).text_at("error") == "locomotive_overloaded"
+    many = yard_body(0, List.filled(201, (1, "")))
+    expect dispatcher.put("/yard", many).text_at("error") == "too_many_tracks"
     expect dispatcher.get("/yard").int_at("revision") == 0
   })
 }
@@ -306,6 +310,7 @@ test "a crew that's still working keeps the yard, and an earlier reading can't u
     kill()
     start([])
     expect dispatcher.put("/yard", crew.get("/yard").body).text_at("error") == "crew_at_work"
+    expect report(crew, address, 1).text_at("error") == "already_further"
     expect report(crew, address, 2).text_at("stage") == "stopped"
     expect dispatcher.put("/yard", earlier).text_at("error") == "yard_changed"
     expect picture_in(crew.get("/yard")) == ": bc|a|"

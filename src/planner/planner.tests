@@ -208,4 +208,13 @@ test "any yard and list gets a plan, which spares the trains that are ready" (
     if problems.is_empty() and trains[at].stands_in(yard) { expect plan.ready_after(at) == 0 }
     expect plan.is_ready(at, plan.moves.size, end_of(plan)) == plan.problems[at].is_empty()
   }
+
+  // The locomotive ends up empty, if its wagons had room to start with.
+  open_tracks = yard.tracks.filter(track => {
+    not trains.any(train => train.track == track.name and train.stands_in(yard))
+  })
+
+  if open_tracks.sum(track => track.capacity - track.wagons.size) >= yard.locomotive.wagons.size {
+    expect end_of(plan).locomotive.wagons.is_empty()
+  }
 }
