@@ -479,12 +479,19 @@ test "the server agrees with a crew that makes the moves it's shown" (steps: Ste
 // Takes a plan through its life, so that the two tests below have working requests to start from.
 fn set_up_people(name: Str) -> Customer {
   (dispatcher, foreman) = (hire("{name}-dora", "dispatcher"), hire("{name}-frank", "foreman"))
-  (crew, admin) = (hire("{name}-chris", "crew"), log_in("admin"))
+  var crew = hire("{name}-chris", "crew")
+  admin = log_in("admin")
   address = propose(dispatcher)
   _ = foreman.get("{address}/moves/1")
   _ = foreman.post("{address}/accept", "")
   _ = report(crew, address, 1)
   _ = dispatcher.post("/plans", "")
+
+  // This ends the crew's session, so they log in again.
+  password = "{name}-chris password"
+  change = json.object().put("old_password", password).put("new_password", password)
+  _ = crew.post("/password", change.finish())
+  crew = log_in("{name}-chris")
   Customer {
     people: [foreman, dispatcher, crew],
     staff: [admin],
