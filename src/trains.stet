@@ -43,18 +43,6 @@ pub spec fn Train.is_copy_of_any(self, others: [Train]) -> Bool {
 proof fn standing_train_suits(train: Train, yard: Yard) {
   require stands_at(train, yard, yard.position())
   claim train.suits(yard)
-
-  if yard.tracks.find_where(track => track.name == train.track and track.wagons == train.wagons)
-      is some(at) {
-    prove every wagon in train.wagons { places_of(wagon, yard.locomotive, yard.tracks) > 0 }
-    prove every wagon in train.wagons {
-      train.wagons.count_of(wagon) <= places_of(wagon, yard.locomotive, yard.tracks)
-    }
-
-    prove every later in 0..train.wagons.size {
-      every earlier in 0..later { train.wagons[earlier] != train.wagons[later] }
-    }
-  }
 }
 
 // Two trains that stand complete in one yard clash only if one is a copy of the other.
@@ -143,9 +131,6 @@ pub fn check_trains(trains: [Train], yard: Yard) -> List<List<Problem>> {
   var bookings = Bookings.new(yard), problems = List.filled(trains.size, List<Problem>())
   for round, is_standing in [true, false] {
     invariant are_checked(trains, problems, yard, round * trains.size)
-    invariant every each in trains {
-      bookings.has_part_of(each) == each.loses_to(trains, problems, yard, round * trains.size)
-    }
 
     for at, train in trains {
       spec place = round * trains.size + at

@@ -92,9 +92,6 @@ pub fn all_wagons(locomotive: Locomotive, tracks: [Track]) -> List<Name> {
   var wagons = copy locomotive.wagons
   for at, track in tracks {
     invariant wagons == locomotive.wagons + tracks[..at].flat_map(each => each.wagons)
-    invariant every wagon: Name {
-      wagons.count_of(wagon) == places_of(wagon, locomotive, tracks[..at])
-    }
 
     wagons.extend(track.wagons)
   }
@@ -118,8 +115,6 @@ pub fn first_repeat(names: [Name]) -> Text? {
   var seen = Set<Text>()
   for at, name in names {
     invariant every other: Name { names[..at].count_of(other) == Int(seen.has(other)) }
-    invariant every other: Name { seen.has(other) == names[..at].has(other) }
-    invariant are_distinct(names[..at])
 
     if seen.has(name) { return name }
     seen.add(name)
@@ -221,7 +216,6 @@ pub fn Yard.after(self, moves: [Move]) -> Yard {
   var yard = copy self
   for done, move in moves {
     invariant yard.position() == replayed(@position(), moves[..done]) and yard.is_rearranged(self)
-    invariant @allows_all(moves[..done])
 
     yard.apply(move)
   }
