@@ -21,6 +21,10 @@
 5. A train that's shown as ready stands complete on its track, and the plan won't touch it again.
 6. Moves change the yard only as far as the crew reported them, and never twice.
 7. A crew works only from a plan that a foreman accepted, for the yard as it really is.
+8. A train that's ready stays ready until the yard or the list is replaced, and no two ready trains
+   share a track or a wagon.
+9. The yard's revision goes up whenever it changes, so a stale `PUT /yard` can't undo a report.
+10. Each change is made by someone whose job it is.
 
 ## Other rules
 

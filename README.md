@@ -70,29 +70,55 @@ locomotive, 32 bytes to a name or a wagon's number, and 2 MB to a request.
 ## What's proved, and what isn't
 
 **Proved**
-- No yard, whether stored or shown after a move, has an overfull track, an overloaded locomotive or
-  a wagon in two places. No move adds or loses a wagon.
-- A move only changes where the line of wagons on one track is uncoupled, so none is taken from
-  behind another. A move is refused just when it would break a limit, or its track or its wagons
-  aren't there.
-- A train that `GET /trains` calls ready stands on its track, in order, with nothing else there, and
-  no move still to come is on that track. A train that the latest plan left out is `no_plan`.
-- A report changes the yard only under an accepted plan, and leaves it as that plan's start with
-  exactly the reported moves made. It can't go backward, and a refused one changes nothing.
-- A plan is accepted only for the yard and the trains as they are. None of the three is replaced
-  while the crew is at work.
+- **The yard.** No yard, whether stored or shown after a move, has an overfull track, an overloaded
+  locomotive, a wagon in two places or two tracks with one name. Every other layout that's within
+  the limits is taken.
+- **Moves.** A move only changes where the line of wagons on one track is uncoupled, so none is
+  taken from behind another, added or lost. A move is refused just when it would break a limit, it
+  moves nothing, or its track or its wagons aren't there.
+- **The train list.** A train passes the check just when the yard has its track, long enough, and
+  its wagons, each listed once, and no train that passed ahead of it has one of those. So the trains
+  that pass share no track and no wagon. Which problems a failing train is given is only tested.
+- **Ready trains.** A ready train stands on its track, in order, with nothing else there. Under a
+  plan, a train is ready just when it's planned and no move still to come is on its track, so none
+  is waiting once the plan is completed. With no plan, it's ready just when it stands complete and
+  isn't a copy of an earlier train. A train that the latest plan left out is `no_plan`, and the plan
+  lists it with its problems.
+- **Inspection.** The moves that a plan lists, and the wagons, the yard and the ready trains that
+  the foreman sees after one, are those that a report of that move commits.
+- **Acceptance.** A plan is accepted only for the yard and the trains as they are. The crew is then
+  at work, unless it has no moves, and none of the three is replaced until the crew has ended.
+- **Reports.** A report changes the yard only under an accepted plan, and leaves it as that plan's
+  start with exactly the reported moves made. A crew at work can report any move from its last one
+  on, and none before. It stays at work just when it says `still_working` and has moves left. A
+  repeat of the latest report succeeds, and neither that nor a refused one changes anything.
+- **Stale edits.** The revision goes up whenever the yard changes, and never down. A possible yard
+  is recorded just when it comes with the present revision and no crew is at work.
+- **Jobs.** No route lets someone in the wrong job change the yard or the trains, make or accept a
+  plan, report on one or give out a job.
 
-These are about the functions in src/yard.stet, src/plan.stet and src/shift.stet. The routes that
-call them and write the JSON are only tested.
+**Where the proofs stop**
+- The rules on jobs, on the revision's going up and on a crew's keeping its plan are proved for
+  every route, taking the store and sign-in on trust. The store also checks them at every change.
+- The rest are about the functions in src/yard.stet, src/trains.stet, src/plan.stet and
+  src/shift.stet, and those that build the replies for a plan, an inspection and the trains. That a
+  route passes them what the request said, sends their answer and takes a valid request is only
+  tested, as are the JSON and the other replies.
+- They don't rule out a panic, which fails that request and saves nothing.
 
 **Checked on every call**
-- The planner isn't proved. Each plan is replayed before anyone sees it, and is thrown out unless
-  every move is legal and every train that it doesn't report stands complete at the end.
-- The store refuses a change to the yard or the trains, or an acceptance, by someone in the wrong job.
+- The planner isn't proved. Each plan is replayed before anyone sees it, and again when it's read
+  from the disk. It's thrown out unless every move is legal, every train that it doesn't report
+  stands complete at the end, it reports any copy of an earlier train, and it neither touches nor
+  leaves out a train that's ready at the start.
+- It's proved that the check passes just those plans. It's also proved, given the check, that no two
+  ready trains share a track or a wagon, and that a ready train stays ready until the yard or the
+  list is replaced.
 
 **Only tested**
-- That the planner finds a plan. It's compared with an exhaustive search in small yards, and tried
-  on full ones and on the largest day. Its plans aren't the shortest, and in a very tight yard it
-  may report `no_moves_found` for a train that could be made.
-- The check of a train list against the yard, sign-in, requests that cross, and that a report
-  survives a crash.
+- That the planner finds a plan, that it passes the check, and that it leaves the locomotive empty.
+  It's compared with an exhaustive search in small yards, and tried on full ones and on the largest
+  day. Its plans aren't the shortest, and in a very tight yard it may report `no_moves_found` for a
+  train that could be made.
+- The routes, against a model of a crew that makes the moves it's shown, one wagon at a time.
+- Sign-in, requests that cross, and that a report survives a crash.
