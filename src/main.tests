@@ -237,6 +237,45 @@ test "the crew stops part-way, and the rest is planned from there" with scenario
   })
 }
 
+// Makes and accepts a plan. The crew then makes all of its moves, or stops after `last_move`.
+fn Team.work(self, last_move: Int? = none) {
+  plan = @dispatcher.post("/plans", "")
+  address = "/plans/{plan.text_at("id")}"
+  expect @foreman.post("{address}/accept", "").status() == 200
+  expect report(@crew, address, last_move else plan.int_at("moves.size")).status() == 200
+}
+
+test "a stop doesn't take away the room that the rest of the plan borrows" with scenarios {
+  with_server(() => {
+    team = hire_team()
+    tracks = yard_body(0, [(6, "abcdef"), (9, ""), (1, "")])
+    expect team.dispatcher.put("/yard", tracks).status() == 200
+    list = trains_body([train(1, "a"), train(2, "f")])
+    expect team.dispatcher.put("/trains", list).status() == 200
+
+    // "f" can only be reached by leaving wagons in front of "a".
+    team.work(last_move: 2)
+    expect picture_in(team.crew.get("/yard")) == ": bcdef|a|"
+    team.work()
+    expect statuses_in(team.crew.get("/trains")) == ["ready", "ready"]
+  })
+}
+
+test "a half-built train doesn't lose its track to a train that it happens to match"
+    with scenarios {
+  with_server(() => {
+    team = hire_team()
+    expect team.dispatcher.put("/yard", yard_body(0, [(3, "abc"), (3, "")])).status() == 200
+    list = trains_body([train(1, "ba"), train(1, "a")])
+    expect team.dispatcher.put("/trains", list).status() == 200
+
+    team.work(last_move: 2)
+    expect picture_in(team.crew.get("/yard")) == ": bc|a"
+    team.work()
+    expect statuses_in(team.crew.get("/trains")) == ["ready", "no_plan"]
+  })
+}
+
 test "of two reports that cross, the yard follows the one that was taken" with scenarios {
   with_server(() => {
     team = hire_team()
