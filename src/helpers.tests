@@ -1,4 +1,5 @@
 // Yards for tests, in which each wagon's number is one letter.
+import random
 import ./trains { Train }
 import ./yard { Capacity, Layout, Locomotive, Move, Name, Track, Yard }
 
@@ -30,4 +31,31 @@ pub fn push(track: Size, count: Size) -> Move { Move { direction: :push, track, 
 // The train is named after its wagons.
 pub fn train(track: Int, letters: Str) -> Train {
   Train { name: letters, track: "{track}", wagons: wagons(letters) }
+}
+
+pub data Day { yard: Yard, trains: List<Train> }
+pub type Few = Int where 0 <= it <= 5
+
+// Uneven tracks, a loaded locomotive, and trains that overlap or ask for what isn't there. The
+// first of `capacities` is the locomotive's.
+pub fn uneven_day(seed: u64, capacities: [Few; 5]) -> Day {
+  var rng = random.new(seed), letters = "abcdefghijklmnopqrstuvwxyz".char_list(), used = 0
+  var cuts = List<Text>()
+  for capacity in capacities {
+    size = rng.below(capacity + 1)
+    cuts.push(letters[used..used + size].map(letter => "{letter}").join(""))
+    used += size
+  }
+
+  yard = yard_of(
+    capacities[0],
+    List.filled_by(4, at => (Int(capacities[at + 1]), cuts[at + 1][..])),
+    coupled: cuts[0],
+  )
+  trains = List.filled_by(4, at => {
+    drawn = List.filled_by(1 + rng.below(2), _ => "{letters[rng.below(used + 1)]}")
+    Train { ..train(rng.below(5), drawn.join("")), name: "T{at}" }
+  })
+
+  Day { yard, trains }
 }

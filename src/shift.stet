@@ -55,6 +55,15 @@ pub type Shift {
     }
   }
 
+  // Until then, a train that has a plan keeps one too, wherever the crew stops.
+  claim every method except [record_yard, list_trains] {
+    if (old @work) is some(was) {
+      @work is some(work) and every at, problems in was.plan.problems {
+        if problems.is_empty() { work.plan.problems.get(at)?.size == 0 }
+      }
+    }
+  }
+
 pub Shift is store.Row
 pub Shift is Equal
 

@@ -1,4 +1,4 @@
-import ./helpers { picture, train, yard_of }
+import ./helpers { Day, Few, picture, train, uneven_day, yard_of }
 import ./planner/planner
 
 fn Shift.plan_as(edit self, id: Str) { @propose(id, planner.make_plan(@yard, @trains)) }
@@ -78,4 +78,30 @@ test "a plan with no moves is complete once it's accepted" {
   shift.plan_as("p")
   shift.accept("p")
   expect shift.work?.stage == :completed
+}
+
+test "however often the crew stops, each train that had a plan ends up ready" (
+  seed: u64,
+  capacities: [Few; 5],
+) {
+  set_time_limit(120s)
+  Day { yard, trains } = uneven_day(seed, capacities)
+  var shift = Shift.new()
+  shift.record_yard(yard, 0)
+  shift.list_trains(trains)
+  shift.plan_as("p")
+
+  // It stops after every move.
+  while shift.statuses().has(:waiting) {
+    shift.accept("p")
+    shift.report("p", 1, false)
+    before = shift.statuses()
+    shift.plan_as("p")
+    for at, status in shift.statuses() {
+      if before[at] is :ready { expect status is :ready }
+      if before[at] is :waiting { expect status is not :no_plan }
+    }
+
+    expect shift.revision < 1_000  // The plans don't go around in circles.
+  }
 }

@@ -1,5 +1,5 @@
 import random
-import ../helpers { picture, pull, push, train, yard_of }
+import ../helpers { Day, Few, picture, pull, push, train, uneven_day, yard_of }
 import ../yard { Layout, Locomotive, Move, Track }
 
 fn kinds(plan: Plan) -> List<List<ProblemKind>> {
@@ -49,8 +49,6 @@ test "a yard with no locomotive gets no moves" {
   expect kinds(make_plan(yard_of(0, [(1, "a"), (1, "")]), [train(1, "a")])) == [[:no_moves_found]]
   expect make_plan(Yard.empty(), []).moves == []
 }
-
-data Day { yard: Yard, trains: List<Train> }
 
 // Scatters the wagons over equal tracks, and draws `train_count` trains of `train_size` from them.
 fn random_day(
@@ -176,33 +174,12 @@ test "once a plan has 50,000 moves, the other trains are reported" {
   expect kinds(plan)[0] == [] and kinds(plan)[49] == [:plan_too_long]
 }
 
-type Few = Int where 0 <= it <= 5
-
-// Uneven tracks, a loaded locomotive, and trains that overlap or ask for what isn't there. The
-// first of `capacities` is the locomotive's.
 test "any yard and list gets a plan, which spares the trains that are ready" (
   seed: u64,
   capacities: [Few; 5],
 ) {
   set_time_limit(120s)
-  var rng = random.new(seed), letters = "abcdefghijklmnopqrstuvwxyz".char_list(), used = 0
-  var cuts = List<Text>()
-  for capacity in capacities {
-    size = rng.below(capacity + 1)
-    cuts.push(letters[used..used + size].map(letter => "{letter}").join(""))
-    used += size
-  }
-
-  yard = yard_of(
-    capacities[0],
-    List.filled_by(4, at => (Int(capacities[at + 1]), cuts[at + 1][..])),
-    coupled: cuts[0],
-  )
-  trains = List.filled_by(4, _ => {
-    drawn = List.filled_by(1 + rng.below(2), _ => "{letters[rng.below(used + 1)]}")
-    train(rng.below(5), drawn.join(""))
-  })
-
+  Day { yard, trains } = uneven_day(seed, capacities)
   plan = make_plan(yard, trains)
   for at, problems in check_trains(trains, yard) {
     if problems.is_empty() and trains[at].stands_in(yard) { expect plan.ready_after(at) == 0 }
