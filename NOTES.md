@@ -25,6 +25,8 @@
    share a track or a wagon.
 9. The yard's revision goes up whenever it changes, so a stale `PUT /yard` can't undo a report.
 10. Each change is made by someone whose job it is.
+11. A train that has a plan keeps one, wherever the crew stops, until the yard or the list is
+    replaced.
 
 ## Other rules
 
@@ -38,6 +40,9 @@
 - Trains are assembled in the list's order. A plan never touches the track of a train that was ready
   when it was made. In a tight yard it may borrow the track of one that it assembled itself, which is
   then ready only after that, and so perhaps after a later train.
+- A new plan begins with the latest one's remaining moves, and then tries the trains that it left
+  out, in the yard as those moves leave it. To plan afresh, upload the list again. A train that only
+  happens to stand complete at a stop isn't ready, unless the yard or the list is then replaced.
 - A plan ends with the locomotive empty, unless there was no room for its wagons at the start. A
   train that would leave other wagons nowhere to stand isn't planned.
 - The planner stops digging for a train after 5,000 moves, and starts no more trains once a plan has

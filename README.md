@@ -52,7 +52,7 @@ call $dora POST /plans                 # the rest, from where the crew stopped
 | `GET /yard`, `GET /trains` | anyone signed in | Shows the yard, or each train as `ready`, `waiting` or `no_plan`, with its `problems` |
 | `PUT /yard` | dispatcher, foreman | Records the whole yard. `revision` is the one that you last read |
 | `PUT /trains` | dispatcher | Replaces the wanted trains, and checks them against the yard |
-| `POST /plans` | dispatcher, foreman | Plans from the yard as it is |
+| `POST /plans` | dispatcher, foreman | Plans from the yard as it is, beginning with the latest plan's remaining moves |
 | `GET /plans/latest`, `GET /plans/:id` | anyone signed in | Shows the moves, and the `planned` and `unplanned` trains |
 | `GET /plans/:id/moves/:number` | anyone signed in | Shows a move's wagons and the yard after it. 0 is the start |
 | `POST /plans/:id/accept` | foreman | Hands the plan to the crew |
@@ -109,16 +109,18 @@ locomotive, 32 bytes to a name or a wagon's number, and 2 MB to a request.
 **Checked on every call**
 - The planner isn't proved. Each plan is replayed before anyone sees it, and again when it's read
   from the disk. It's thrown out unless every move is legal, every train that it doesn't report
-  stands complete at the end, it reports any copy of an earlier train, and it neither touches nor
-  leaves out a train that's ready at the start.
-- It's proved that the check passes just those plans. It's also proved, given the check, that no two
-  ready trains share a track or a wagon, and that a ready train stays ready until the yard or the
-  list is replaced.
+  stands complete at the end, and it reports any copy of an earlier train. It's proved that the
+  check passes just those plans.
+- A new plan is also refused if it touches or leaves out a ready train, or leaves out one that the
+  latest plan has.
+- It's proved, given those checks, that no two ready trains share a track or a wagon, and that until
+  the yard or the list is replaced, a ready train stays ready and a planned one keeps a plan.
 
 **Only tested**
-- That the planner finds a plan, that it passes the check, and that it leaves the locomotive empty.
+- That the planner finds a plan, that it passes the checks, and that it leaves the locomotive empty.
   It's compared with an exhaustive search in small yards, and tried on full ones and on the largest
   day. Its plans aren't the shortest, and in a very tight yard it may report `no_moves_found` for a
   train that could be made.
+- That the rest can be planned after every stop, and that a crew which keeps stopping gets there.
 - The routes, against a model of a crew that makes the moves it's shown, one wagon at a time.
 - Sign-in, requests that cross, and that a report survives a crash.

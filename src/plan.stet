@@ -12,12 +12,7 @@ pub data Draft {
   problems: List<List<Problem>>,
 }
 
-pub type BadDraft =
-  | illegal_move
-  | train_left_out
-  | train_not_assembled
-  | copy_planned
-  | ready_train_disturbed
+pub type BadDraft = illegal_move | train_left_out | train_not_assembled | copy_planned
 
 pub type Plan {
   pub readonly start: Yard,
@@ -34,36 +29,21 @@ pub type Plan {
     not @problems[at].is_empty() or stands_at(train, @start, replayed(@start.position(), @moves))
   }
 
-  claim spares_ready_trains(@start, @trains, @moves, @problems)
+  claim reports_copies(@trains, @problems)
 
-// A train that's ready at the start stays in the plan, and no move is on its track. A later copy of
-// any train is reported, since the same wagons can't leave twice.
-spec fn spares_ready_trains(
-  start: Yard,
-  trains: [Train],
-  moves: [Move],
-  problems: [List<Problem>],
-) -> Bool {
+// A later copy of any train is reported, since the same wagons can't leave twice.
+spec fn reports_copies(trains: [Train], problems: [List<Problem>]) -> Bool {
   problems.size == trains.size and every at, train in trains {
-    if train.is_copy_of_any(trains[..at]) {
-      not problems[at].is_empty()
-    } else if stands_at(train, start, start.position()) {
-      problems[at].is_empty()
-        and every move in moves { start.tracks.get(move.track)?.name != some(train.track) }
-    } else {
-      true
-    }
+    not train.is_copy_of_any(trains[..at]) or not problems[at].is_empty()
   }
 }
 
 // Its moves are legal, and they assemble each train that it doesn't report.
 spec fn Draft.is_right(self) -> Bool {
   end = replayed(@start.position(), @moves)
-  @start.allows_all(@moves)
-    and spares_ready_trains(@start, @trains, @moves, @problems)
-    and every at, train in @trains {
-      not @problems[at].is_empty() or stands_at(train, @start, end)
-    }
+  @start.allows_all(@moves) and reports_copies(@trains, @problems) and every at, train in @trains {
+    not @problems[at].is_empty() or stands_at(train, @start, end)
+  }
 }
 
 pub fn Plan.new(take draft: Draft) -> Plan {
@@ -79,15 +59,10 @@ pub fn Plan.new(take draft: Draft) -> Plan {
   end = start.after(moves) catch _ { fail BadDraft.illegal_move }
   if problems.size != trains.size { fail BadDraft.train_left_out }
   for at, train in trains {
-    is_planned = problems[at].is_empty()
-    if is_planned and not train.stands_in(end) { fail BadDraft.train_not_assembled }
+    if not problems[at].is_empty() { continue }
+    if not train.stands_in(end) { fail BadDraft.train_not_assembled }
     if trains[..at].any(other => other.track == train.track and other.wagons == train.wagons) {
-      if is_planned { fail BadDraft.copy_planned }
-    } else if train.stands_in(start) {
-      track = start.tracks.find_where(track => track.name == train.track)
-      if not is_planned or moves.any(move => track == move.track) {
-        fail BadDraft.ready_train_disturbed
-      }
+      fail BadDraft.copy_planned
     }
   }
 

@@ -44,16 +44,6 @@ test "a train that only happens to stand isn't ready" {
   expect not plan.is_ready(1, 4, plan.yard_after(4))
 }
 
-test "a draft can't touch or leave out a train that's ready" {
-  good = draft()
-  moves = good.moves + [pull(3, 1), push(3, 1)]
-  expect Plan.new(Draft { ..good, moves }) fails :ready_train_disturbed
-
-  var left_out = draft()
-  left_out.problems[2].push(Problem { kind: :no_moves_found })
-  expect Plan.new(left_out) fails :ready_train_disturbed
-}
-
 test "a draft can't count the same wagons as two trains" {
   var twice = draft()
   twice.trains.push(Train { ..twice.trains[each(0, 2)], name: "again" })

@@ -4,7 +4,6 @@ import json { Json }
 import server/http { Created, Reply, Request, Response, SignedIn }
 import server/verbs { Verbs }
 import ./plan { Plan }
-import ./planner/planner
 import ./refusals
 import ./shift { Shift, Stage, Work }
 import ./state { database }
@@ -101,13 +100,13 @@ fn view_of(work: Work) -> PlanView {
   }
 }
 
-// Planning can take seconds, so it's done before the change. `propose` refuses the plan if the yard
-// or the trains have changed meanwhile.
+// Planning can take seconds, so it's done before the change. `propose` refuses the plan if it has
+// gone out of date meanwhile.
 fn create(caller: SignedIn<Text>, request: Request) -> Response {
   plan = database.read(request, state => {
     state.permit(caller.id, :make_plan)
     if state.shift.is_crew_at_work() { fail refusals.error_for(:crew_at_work) }
-    planner.make_plan(state.shift.yard, state.shift.trains)
+    state.shift.next_plan()
   })
 
   database.write(request, caller, (state, tx) => {

@@ -15,8 +15,10 @@ pub fn error_for(refusal: Refusal) -> error.Error {
       error.bad_request("A list has at most {trains.max_trains} trains.", code: "too_many_trains")
     :train_listed_twice =>
       error.bad_request("Two trains have the same name.", code: "train_listed_twice")
-    :plan_outdated =>
-      error.conflict("The yard or the trains changed meanwhile. Plan again.", code: "plan_outdated")
+    :plan_outdated => error.conflict(
+      "The yard, the trains or the plan changed meanwhile. Plan again.",
+      code: "plan_outdated",
+    )
     :no_such_plan =>
       error.new(404, "There's no such plan, or it's out of date.", code: "no_such_plan")
     :crew_at_work =>

@@ -1,6 +1,7 @@
 // The day's work at the yard, as one value. Its methods are the only ways to change it.
 import server/store
 import ./plan { Plan, stands_once_left_alone }
+import ./planner/planner
 import ./trains { Problem, Train, check_trains, max_trains, standing_trains_are_apart }
 import ./yard { Yard, are_distinct, first_repeat, replayed }
 
@@ -122,13 +123,45 @@ pub fn Shift.list_trains(edit self, take trains: List<Train>) {
   @trains = trains
 }
 
+// Plans what's left to do, beginning with the latest plan's remaining moves. Starting afresh could
+// lose a train, since one that only happens to stand at a stop would be taken as ready.
+pub fn Shift.next_plan(self) -> Plan {
+  work = @work else return planner.make_plan(@yard, @trains)
+  planner.make_plan(@yard, @trains, first_moves: work.plan.moves[work.done..])
+}
+
+// Whether `plan` touches or leaves out a ready train, or leaves out one that has a plan.
+fn Shift.is_set_back_by(self, plan: Plan) -> Bool {
+  require plan.trains == @trains
+
+  // Shift's own claims show that this refuses enough. Nor does it refuse a plan for nothing.
+  claim if result {
+    any at, standing in @standings() {
+      is_left_out = not plan.problems[at].is_empty()
+      (standing.status is :ready and (is_left_out or not plan.leaves_alone(@trains[at], 0)))
+        or (is_left_out and @work is some(work) and work.plan.problems[at].is_empty())
+    }
+  }
+
+  for at, standing in @standings() {
+    match standing.status {
+      :ready => if plan.ready_after(at) != 0 { return true }
+      :waiting => if @work is not none and plan.ready_after(at) is none { return true }
+      :no_plan => {}
+    }
+  }
+
+  false
+}
+
 // Makes this the latest plan.
 pub fn Shift.propose(edit self, id: Str, take plan: Plan) {
   claim @yard == old @yard and @revision == old @revision and @trains == old @trains
   claim succeeds
     == (not (old self).is_crew_at_work()
       and (old plan).start == @yard
-      and (old plan).trains == @trains)
+      and (old plan).trains == @trains
+      and not (old self).is_set_back_by(old plan))
   claim if succeeds {
     @work is some(work) and work.id == id and work.plan == old plan and work.stage is :proposed
   } else {
@@ -136,7 +169,10 @@ pub fn Shift.propose(edit self, id: Str, take plan: Plan) {
   }
 
   if @is_crew_at_work() { fail Refusal.crew_at_work }
-  if plan.start != @yard or plan.trains != @trains { fail Refusal.plan_outdated }
+  if plan.start != @yard or plan.trains != @trains or @is_set_back_by(plan) {
+    fail Refusal.plan_outdated
+  }
+
   @work = Work { id, plan }
 }
 

@@ -1,7 +1,8 @@
-import ./helpers { Day, Few, picture, train, uneven_day, yard_of }
+import ./helpers { Day, Few, picture, pull, push, train, uneven_day, yard_of }
+import ./plan { Draft }
 import ./planner/planner
 
-fn Shift.plan_as(edit self, id: Str) { @propose(id, planner.make_plan(@yard, @trains)) }
+fn Shift.plan_as(edit self, id: Str) { @propose(id, @next_plan()) }
 fn Shift.statuses(self) -> List<Status> { @standings().map(standing => standing.status) }
 
 // Plan "p" has four moves. The first two assemble "a", and the last two "b".
@@ -65,6 +66,35 @@ test "a plan that was made from an earlier yard or list isn't proposed" {
   var shift = proposed()
   expect shift.propose("q", planner.make_plan(Yard.empty(), shift.trains)) fails :plan_outdated
   expect shift.propose("q", planner.make_plan(shift.yard, [])) fails :plan_outdated
+}
+
+// "a" can be assembled in two moves, and "d" is ready. The draft is right for that.
+fn with_ready_train() -> (Shift, Draft) {
+  var shift = Shift.new()
+  shift.record_yard(yard_of(1, [(1, "a"), (1, ""), (1, "d")]), 0)
+  shift.list_trains([train(1, "a"), train(2, "d")])
+  moves: List<yard.Move> = [pull(0, 1), push(1, 1)]
+  (shift, Draft { start: shift.yard, trains: shift.trains, moves, problems: [[], []] })
+}
+
+test "a plan can't touch or leave out a train that's ready" {
+  var (shift, draft) = with_ready_train()
+  if each(false, true) { shift.propose("p", Plan.new(draft)) }
+  match each("touched", "left out") {
+    "touched" => draft.moves.extend([pull(2, 1), push(2, 1)])
+    else => draft.problems[1].push(Problem { kind: :no_moves_found })
+  }
+
+  expect shift.propose("q", Plan.new(draft)) fails :plan_outdated
+}
+
+test "a plan can leave out a train only if the latest plan doesn't have it" {
+  var (shift, draft) = with_ready_train()
+  without =
+    Plan.new(Draft { ..draft, moves: [], problems: [[Problem { kind: :no_moves_found }], []] })
+  shift.propose("p", without)
+  shift.propose("q", Plan.new(draft))
+  expect shift.propose("r", without) fails :plan_outdated
 }
 
 test "a yard that was read before the crew's report can't undo it" {

@@ -2,7 +2,7 @@
 // `Plan.new` replays what it proposes.
 import ../plan { Draft, Plan }
 import ../trains { Problem, ProblemKind, Train, check_trains }
-import ../yard { Name, Yard }
+import ../yard { Move, Name, Yard }
 import ./digging
 import ./search
 import ./sketch { Goal, Siding, Sketch, Turn, unwanted }
@@ -10,10 +10,13 @@ import ./sketch { Goal, Siding, Sketch, Turn, unwanted }
 // Once a plan is this long, the trains that remain have to wait for the next.
 const max_moves = 50_000
 
-pub fn make_plan(yard: Yard, trains: [Train]) -> Plan {
+// The plan begins with `first_moves`, which have to be legal. It keeps the trains that they leave
+// standing, and goes on to assemble the others.
+pub fn make_plan(start: Yard, trains: [Train], first_moves: [Move] = []) -> Plan {
+  yard = start.after(first_moves) catch fault { panic("a first move can't be made: {fault}") }
   var problems = check_trains(trains, yard)
-  (start, goals) = sketch_of(yard, trains, problems)
-  var planner = Planner { sketch: start }
+  (so_far, goals) = sketch_of(yard, trains, problems)
+  var planner = Planner { sketch: Sketch { ..so_far, moves: first_moves } }
   for at, goal in goals {
     if planner.add_train(goal) is some(kind) {
       problems[at].push(Problem { kind })
@@ -25,7 +28,7 @@ pub fn make_plan(yard: Yard, trains: [Train]) -> Plan {
 
   // `has_room_for_the_rest` has seen to it that this only fails if it would have at the start.
   _ = digging.set_down(edit sketch, sketch.coupled.size, 0, [])
-  Plan.new(Draft { start: yard, trains, moves: sketch.moves, problems }) catch fault {
+  Plan.new(Draft { start, trains, moves: sketch.moves, problems }) catch fault {
     panic("the planner made a bad draft: {fault}")
   }
 }

@@ -172,6 +172,11 @@ test "once a plan has 50,000 moves, the other trains are reported" {
   plan = make_plan(yard, trains)
   expect 50_000 <= plan.moves.size < 56_000
   expect kinds(plan)[0] == [] and kinds(plan)[49] == [:plan_too_long]
+
+  // Moves that are carried over count too, so a plan grows only as the crew works it off.
+  expect make_plan(yard, trains, first_moves: plan.moves) == plan
+  rest = make_plan(plan.yard_after(40_000), trains, first_moves: plan.moves[40_000..])
+  expect kinds(rest)[49] == []
 }
 
 test "any yard and list gets a plan, which spares the trains that are ready" (
