@@ -108,6 +108,11 @@ test "a train is turned around with one other track" {
   expect kinds(make_plan(yard_of(2, [(3, "abc"), (3, "")]), [train(0, "cba")])) == [[]]
 }
 
+test "a long train is sorted when ready trains leave only two tracks open" {
+  yard = yard_of(10, [(30, "abcdefghijklmnopqrst"), (30, ""), (30, "xyz")])
+  expect kinds(make_plan(yard, [train(2, "xyz"), train(1, "hqcmtaejrbolgsdkpfni")])) == [[], []]
+}
+
 // The classic shunting puzzle, in which any five of the eight wagons can be put in any order.
 test "the Inglenook puzzle is solved" (seed: u64) {
   var rng = random.new(seed), letters = copy "abcdefgh".bytes
