@@ -50,12 +50,11 @@ test "a yard with no locomotive gets no moves" {
   expect make_plan(Yard.empty(), []).moves == []
 }
 
-// Scatters the wagons over equal tracks, and draws `train_count` trains of `train_size` from them.
+// Scatters the wagons over the tracks, and draws `train_count` trains of `train_size` from them.
 fn random_day(
   seed: u64,
   limit: Int,
-  tracks: Int,
-  capacity: Int,
+  capacities: [Int],
   wagon_count: Int,
   train_count: Int,
   train_size: Int,
@@ -63,10 +62,11 @@ fn random_day(
   var rng = random.new(seed)
   var layout = Layout {
     locomotive: Locomotive { limit },
-    tracks: List.filled_by(tracks, at => Track { name: "{at}", capacity }),
+    tracks: List.filled_by(capacities.size, at => Track { name: "{at}", capacity: capacities[at] }),
   }
 
-  var places = List.filled_by(tracks * capacity, at => at / capacity)
+  var places = List<Int>()
+  for at, capacity in capacities { places.grow_by(capacity, at) }
   var wagons = List.filled_by(wagon_count, at => Name("w{at}"))
   rng.shuffle(edit places)
   for at, wagon in wagons { layout.tracks[places[at]].wagons.push(wagon) }
@@ -81,7 +81,7 @@ fn random_day(
 }
 
 test "every train is assembled, in order, in a yard that has room" (seed: u64) {
-  Day { yard, trains } = random_day(seed, Int(seed % 12) + 1, 8, 15, 60, 3, 12)
+  Day { yard, trains } = random_day(seed, Int(seed % 12) + 1, [15; 8], 60, 3, 12)
   plan = make_plan(yard, trains)
   expect trains.all(train => train.stands_in(end_of(plan))) and kinds(plan) == [[], [], []]
   expect [0, 1, 2].filter_map(at => plan.ready_after(at)).is_sorted()
@@ -94,7 +94,7 @@ test "in a full yard, the train's own track holds what's in the way" {
 }
 
 test "a train is assembled when little more than one track's room is free" (seed: u64) {
-  Day { yard, trains } = random_day(seed, Int(seed % 5) + 2, 6, 15, 75, 1, 15)
+  Day { yard, trains } = random_day(seed, Int(seed % 5) + 2, [15; 6], 75, 1, 15)
   expect kinds(make_plan(yard, trains)) == [[]]
 }
 
@@ -111,6 +111,24 @@ test "a train is turned around with one other track" {
 test "a long train is sorted when ready trains leave only two tracks open" {
   yard = yard_of(10, [(30, "abcdefghijklmnopqrst"), (30, ""), (30, "xyz")])
   expect kinds(make_plan(yard, [train(2, "xyz"), train(1, "hqcmtaejrbolgsdkpfni")])) == [[], []]
+}
+
+// A yard isn't tight if its wagons would fit with any one of its tracks left empty.
+test "any train is assembled in a yard that isn't tight" (seed: u64) {
+  set_time_limit(120s)
+  var rng = random.new(seed)
+  capacities = List.filled_by(2 + rng.below(3), _ => 1 + rng.below(30))
+  room = capacities.sum() - (capacities.max() else panic("there are no tracks"))
+  wagon_count = if rng.below(2) == 0 { room } else { 1 + rng.below(room) }
+  train_size = 1 + rng.below(min(capacities[0], wagon_count))
+  limit = 2 + rng.below(10)
+  Day { yard, trains } = random_day(seed, limit, capacities, wagon_count, 1, train_size)
+
+  // The locomotive may start with some of the wagons.
+  coupled = rng.below(min(limit, yard.tracks[1].wagons.size) + 1)
+  start = if coupled == 0 { yard } else { yard.after([pull(1, coupled)]) }
+  plan = make_plan(start, trains)
+  expect kinds(plan) == [[]] and end_of(plan).locomotive.wagons.is_empty()
 }
 
 // The classic shunting puzzle, in which any five of the eight wagons can be put in any order.
@@ -146,7 +164,7 @@ test "in a small yard, every train is planned whenever that's possible" (seed: u
   var rng = random.new(seed)
   (limit, tracks, train_count) = (1 + rng.below(3), 2 + rng.below(2), 1 + rng.below(2))
   Day { yard, trains } =
-    random_day(seed, limit, tracks, 3, 4 + rng.below(2), train_count, 1 + rng.below(2))
+    random_day(seed, limit, List.filled(tracks, 3), 4 + rng.below(2), train_count, 1 + rng.below(2))
   is_planned = make_plan(yard, trains).problems.all(problems => problems.is_empty())
   expect is_planned == can_be_assembled(yard, trains)
 }
@@ -155,7 +173,7 @@ test "wherever the crew stops, the rest is planned and no ready train is touched
   seed: u64,
   stop: u16,
 ) {
-  Day { yard, trains } = random_day(seed, Int(seed % 6) + 1, 6, 10, 30, 3, 6)
+  Day { yard, trains } = random_day(seed, Int(seed % 6) + 1, [10; 6], 30, 3, 6)
   first = make_plan(yard, trains)
   done = Int(stop) % (first.moves.size + 1)
   stopped = first.yard_after(done)
@@ -167,13 +185,13 @@ test "wherever the crew stops, the rest is planned and no ready train is touched
 }
 
 test "a train that would take over 5,000 moves is given up" {
-  Day { yard, trains } = random_day(1, 1, 4, 500, 1_000, 1, 200)
+  Day { yard, trains } = random_day(1, 1, [500; 4], 1_000, 1, 200)
   expect kinds(make_plan(yard, trains)) == [[:no_moves_found]]
 }
 
 test "once a plan has 50,000 moves, the other trains are reported" {
   set_time_limit(120s)
-  Day { yard, trains } = random_day(1, 1, 60, 100, 3_000, 50, 50)
+  Day { yard, trains } = random_day(1, 1, [100; 60], 3_000, 50, 50)
   plan = make_plan(yard, trains)
   expect 50_000 <= plan.moves.size < 56_000
   expect kinds(plan)[0] == [] and kinds(plan)[49] == [:plan_too_long]
