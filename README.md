@@ -119,8 +119,9 @@ locomotive, 32 bytes to a name or a wagon's number, and 2 MB to a request.
 **Only tested**
 - That the planner finds a plan, that it passes the checks, and that it leaves the locomotive empty.
   It's compared with an exhaustive search in small yards, and tried on full ones and on the largest
-  day. Its plans aren't the shortest, and in a very tight yard it may report `no_moves_found` for a
-  train that could be made.
+  day. Its plans aren't the shortest. It may report `no_moves_found` for a train that could be made
+  if that takes it over 5,000 moves, the locomotive moves only one wagon, or the yard is tight. Tight
+  means that the wagons wouldn't fit with one of the open tracks left empty.
 - That the rest can be planned after every stop, and that a crew which keeps stopping gets there.
 - The routes, against a model of a crew that makes the moves it's shown, one wagon at a time.
 - Sign-in, requests that cross, and that a report survives a crash.

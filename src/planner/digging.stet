@@ -6,7 +6,10 @@ import ./sketch { Goal, Sketch, Turn }
 // No crew could work through more, and it bounds the time that a hopeless train takes.
 const max_moves_per_train = 5_000
 
-internal fn assemble(edit sketch: Sketch, goal: Goal) -> Bool {
+// Where a wagon waits while the train's own track is cleared of those that were in its way.
+internal type Perch = full_track | locomotive
+
+internal fn assemble(edit sketch: Sketch, goal: Goal, perch: Perch = :full_track) -> Bool {
   if sketch.limit == 0 { return false }
 
   give_up_at = sketch.moves.size + max_moves_per_train
@@ -15,8 +18,11 @@ internal fn assemble(edit sketch: Sketch, goal: Goal) -> Bool {
     placed = sketch.placed(goal)
     if placed == goal.size { return true }
     wagon = goal.turn_at(placed)
-    is_fetched =
-      fetch(edit sketch, wagon, [goal.track]) or fetch_in_full_yard(edit sketch, wagon, goal)
+    is_fetched = fetch(edit sketch, wagon, [goal.track]) or match perch {
+      :full_track => fetch_in_full_yard(edit sketch, wagon, goal)
+      :locomotive => fetch_and_hold(edit sketch, wagon, goal)
+    }
+
     if not is_fetched { return false }
     sketch.push(goal.track, 1)
   }
@@ -63,6 +69,27 @@ fn fetch_in_full_yard(edit sketch: Sketch, wagon: Turn, goal: Goal) -> Bool {
   if not fetch(edit sketch, wagon, [perch]) { return false }
   sketch.push(perch, 1)
   clear(edit sketch, goal) and fetch(edit sketch, wagon, [goal.track])
+}
+
+// The same, but the wagon waits next to the locomotive, so it needs no third track.
+fn fetch_and_hold(edit sketch: Sketch, wagon: Turn, goal: Goal) -> Bool {
+  (source, behind) = sketch.find(wagon) else return false
+  if not set_down(edit sketch, sketch.coupled.size, wagon, [source]) { return false }
+  if not strip_to(edit sketch, source, behind + 1, wagon) { return false }
+  sketch.pull(source, 1)
+  strip_to(edit sketch, goal.track, sketch.placed(goal), wagon)
+}
+
+// Moves wagons to other tracks until this one has just `size`. Those that were coupled stay so.
+fn strip_to(edit sketch: Sketch, track: Size, size: Size, next: Turn) -> Bool {
+  while sketch.sidings[track].wagons.size > size {
+    count = min(sketch.sidings[track].wagons.size - size, sketch.room_on_locomotive())
+    if count == 0 { return false }
+    sketch.pull(track, count)
+    if not set_down(edit sketch, count, next, [track]) { return false }
+  }
+
+  true
 }
 
 // Takes `count` wagons off a track, and sets down as many as it must to make room for them. The

@@ -66,16 +66,20 @@ fn Planner.add_train(edit self, goal: Goal) -> ProblemKind? {
   if not has_room_for_the_rest(@sketch, goal) { return :no_room_for_other_wagons }
   if @sketch.moves.size >= max_moves { return :plan_too_long }
 
-  @sketch =
-    @dig(goal) else @dig_with_borrowed_room(goal) else @search_for(goal) else return :no_moves_found
+  // Holding each wagon on the locomotive takes the most moves, so it's tried last.
+  @sketch = @dig(goal, :full_track)
+    else @dig_with_borrowed_room(goal)
+    else @search_for(goal)
+    else @dig(goal, :locomotive)
+    else return :no_moves_found
   @finished.push(goal)
   for train in @finished { @sketch.sidings[train.track].is_closed = true }
   none
 }
 
-fn Planner.dig(self, goal: Goal) -> Sketch? {
+fn Planner.dig(self, goal: Goal, perch: digging.Perch) -> Sketch? {
   var sketch = copy @sketch
-  if digging.assemble(edit sketch, goal) { sketch } else { none }
+  if digging.assemble(edit sketch, goal, perch) { sketch } else { none }
 }
 
 // Also uses the room in front of this plan's finished trains, which delays their being ready.
