@@ -44,17 +44,20 @@ pub State is saved_state.Stored {
     proved require kept_by_admin
 
     yard_action: Action = if before.shift.is_crew_at_work() { :report_moves } else { :record_yard }
-    may_change_yard = shift.yard == before.shift.yard or before.allows(tx.user_id, yard_action)
+    is_same_yard = shift.yard == before.shift.yard and shift.revision == before.shift.revision
+    may_change_yard = is_same_yard or before.allows(tx.user_id, yard_action)
     kept_yard = tx.keeps_rule("the yard is changed only by those whose job it is", may_change_yard)
     proved require kept_yard
 
-    is_newly_proposed = shift.work?.stage == :proposed and shift.work != before.shift.work
-    may_propose = not is_newly_proposed or before.allows(tx.user_id, :make_plan)
-    kept_proposing = tx.keeps_rule("only a dispatcher or a foreman makes a plan", may_propose)
+    is_work_changed = shift.work != before.shift.work
+    has_been_accepted = shift.work is some(work) and work.stage is not :proposed
+    may_propose = not is_work_changed or has_been_accepted or before.allows(tx.user_id, :make_plan)
+    kept_proposing =
+      tx.keeps_rule("only a dispatcher or a foreman makes or drops a plan", may_propose)
     proved require kept_proposing
 
-    is_newly_accepted = (accepted_id(shift) is some(id) and accepted_id(before.shift) != id)
-      or (shift.is_crew_at_work() and not before.shift.is_crew_at_work())
+    // With no crew at work, nothing but an acceptance can lead to another accepted plan.
+    is_newly_accepted = is_work_changed and has_been_accepted and not before.shift.is_crew_at_work()
     may_accept = not is_newly_accepted or before.allows(tx.user_id, :accept_plan)
     kept_accepting = tx.keeps_rule("only a foreman accepts a plan", may_accept)
     proved require kept_accepting
@@ -88,9 +91,4 @@ fn keeps_crew_plan(before: Shift, after: Shift) -> Bool {
     and work.plan == was.plan
     and work.stage is not :proposed
     and work.done >= was.done
-}
-
-// The latest plan's id, if it has ever been accepted.
-fn accepted_id(shift: Shift) -> Text? {
-  if shift.work is some(work) and work.stage is not :proposed { work.id } else { none }
 }

@@ -91,6 +91,35 @@ test "only a foreman can put a crew back to work" {
   expect is_allowed(before, user_id, state => state.shift = at_work) == (user_id == "foreman")
 }
 
+test "only a foreman can accept a plan under the id of one that was stopped" {
+  var before = with_proposed_plan()
+  before.shift.accept("p")
+  before.shift.report("p", 0, false)
+  var finished = copy before.shift
+  finished.propose("p", finished.next_plan())
+  finished.accept("p")
+  finished.report("p", 2, false)
+  user_id = each("admin", "dispatcher", "foreman", "crew", "")
+  expect is_allowed(before, user_id, state => state.shift = finished) == (user_id == "foreman")
+}
+
+test "only a dispatcher or a foreman drops a plan" {
+  before = with_proposed_plan()
+  var dropped = copy before.shift
+  dropped.list_trains(dropped.trains)
+  user_id = each("admin", "dispatcher", "foreman", "crew", "")
+  is_dropped = is_allowed(before, user_id, state => state.shift = dropped)
+  expect is_dropped == (user_id is "dispatcher" | "foreman")
+}
+
+test "only a dispatcher or a foreman raises the revision of a yard that's unchanged" {
+  var revised = Shift.new()
+  revised.record_yard(revised.yard, 0)
+  user_id = each("admin", "dispatcher", "foreman", "crew", "")
+  is_revised = is_allowed(staffed(), user_id, state => state.shift = revised)
+  expect is_revised == (user_id is "dispatcher" | "foreman")
+}
+
 test "nobody can change the yard without raising its revision" {
   var before = staffed(), other = Shift.new()
   before.shift.record_yard(yard_of(1, [(1, "a")]), 0)
