@@ -91,11 +91,12 @@ locomotive, 32 bytes to a name or a wagon's number, and 2 MB to a request.
 - **Reports.** A report changes the yard only under an accepted plan, and leaves it as that plan's
   start with exactly the reported moves made. A crew at work can report any move from its last one
   on, and none before. It stays at work just when it says `still_working` and has moves left. A
-  repeat of the latest report succeeds, and neither that nor a refused one changes anything.
+  repeat of the latest report succeeds while its plan is kept, and neither that nor a refused one
+  changes anything.
 - **Stale edits.** The revision goes up whenever the yard changes, and never down. A possible yard
   is recorded just when it comes with the present revision and no crew is at work.
-- **Jobs.** No route lets someone in the wrong job change the yard or the trains, make or accept a
-  plan, report on one or give out a job.
+- **Jobs.** No route lets someone in the wrong job change the yard or the trains, make, drop or
+  accept a plan, report on one or give out a job.
 
 **Where the proofs stop**
 - The rules on jobs, on the revision's going up and on a crew's keeping its plan are proved for
@@ -120,8 +121,9 @@ locomotive, 32 bytes to a name or a wagon's number, and 2 MB to a request.
 - That the planner finds a plan, that it passes the checks, and that it leaves the locomotive empty.
   It's compared with an exhaustive search in small yards, and tried on full ones and on the largest
   day. Its plans aren't the shortest. It may report `no_moves_found` for a train that could be made
-  if that takes it over 5,000 moves, the locomotive moves only one wagon, or the yard is tight. Tight
-  means that the wagons wouldn't fit with one of the open tracks left empty.
+  if that takes it over 5,000 moves, the locomotive moves only one wagon, or the yard is tight.
+  That means that, setting finished trains and their tracks aside, the wagons wouldn't fit with the
+  longest track left empty.
 - That the rest can be planned after every stop, and that a crew which keeps stopping gets there.
 - The routes, against a model of a crew that makes the moves it's shown, one wagon at a time.
 - Sign-in, requests that cross, and that a report survives a crash.
