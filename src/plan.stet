@@ -1,24 +1,34 @@
 // A checked plan. Whatever the planner proposes becomes a Plan only by being replayed here, so
 // nothing that's shown or accepted rests on the planner's being right.
-import ./trains { Problem, Train, stands_at }
-import ./yard { Move, Yard, replayed }
+import ./traffic { Event, with_traffic }
+import ./trains { Problem, Train, stands_at, still_reported }
+import ./yard { Layout, Move, Name, Position, Yard, replayed }
 
 // What the planner proposes. It has a list of problems for each train, which is empty if the moves
-// assemble that train.
+// assemble that train. Only a saved plan's draft has `traffic`.
 pub data Draft {
   start: Yard,
   trains: List<Train>,
   moves: List<Move>,
   problems: List<List<Problem>>,
+  traffic: List<Event> = [],
 }
 
-pub type BadDraft = illegal_move | train_left_out | train_not_assembled | copy_planned
+pub type BadDraft =
+  | illegal_move
+  | train_left_out
+  | train_not_assembled
+  | copy_planned
+  | traffic_in_the_way
 
+// `start` and `moves` never change. Each arrival or departure is added to `traffic`, and brings
+// `trains` and `problems` up to date.
 pub type Plan {
   pub readonly start: Yard,
   pub readonly trains: List<Train>,
   pub readonly moves: List<Move>,
   pub readonly problems: List<List<Problem>>,
+  pub readonly traffic: List<Event>,
 }
   claim @problems.size == @trains.size
   claim every move in @moves { move.track < @start.tracks.size }
@@ -30,6 +40,21 @@ pub type Plan {
   }
 
   claim reports_copies(@trains, @problems)
+  claim every event in @traffic { is_out_of_the_way(event, @start, @trains, @moves, @problems) }
+  claim every method { @start == old @start and @moves == old @moves }
+
+// The event is on a track that no later move uses, and that no planned train needs.
+spec fn is_out_of_the_way(
+  event: Event,
+  start: Yard,
+  trains: [Train],
+  moves: [Move],
+  problems: [List<Problem>],
+) -> Bool {
+  track = start.tracks.get(event.track) else return false
+  (every at, move in moves { at < event.after_move or move.track != event.track })
+    and every at, train in trains { train.track != track.name or problems.get(at)?.size != 0 }
+}
 
 // A later copy of any train is reported, since the same wagons can't leave twice.
 spec fn reports_copies(trains: [Train], problems: [List<Problem>]) -> Bool {
@@ -41,9 +66,12 @@ spec fn reports_copies(trains: [Train], problems: [List<Problem>]) -> Bool {
 // Its moves are legal, and they assemble each train that it doesn't report.
 spec fn Draft.is_right(self) -> Bool {
   end = replayed(@start.position(), @moves)
-  @start.allows_all(@moves) and reports_copies(@trains, @problems) and every at, train in @trains {
-    not @problems[at].is_empty() or stands_at(train, @start, end)
-  }
+  @start.allows_all(@moves)
+    and reports_copies(@trains, @problems)
+    and (every event in @traffic { is_out_of_the_way(event, @start, @trains, @moves, @problems) })
+    and every at, train in @trains {
+      not @problems[at].is_empty() or stands_at(train, @start, end)
+    }
 }
 
 pub fn Plan.new(take draft: Draft) -> Plan {
@@ -53,9 +81,10 @@ pub fn Plan.new(take draft: Draft) -> Plan {
       and result.trains == (old draft).trains
       and result.moves == (old draft).moves
       and result.problems == (old draft).problems
+      and result.traffic == (old draft).traffic
   }
 
-  Draft { start, trains, moves, problems } = take draft
+  Draft { start, trains, moves, problems, traffic } = take draft
   end = start.after(moves) catch _ { fail BadDraft.illegal_move }
   if problems.size != trains.size { fail BadDraft.train_left_out }
   for at, train in trains {
@@ -66,17 +95,54 @@ pub fn Plan.new(take draft: Draft) -> Plan {
     }
   }
 
-  Plan { start, trains, moves, problems }
+  for event in traffic {
+    track = start.tracks.get(event.track) else fail BadDraft.traffic_in_the_way
+    if is_used_after(event.after_move, event.track, moves) { fail BadDraft.traffic_in_the_way }
+    for at, train in trains {
+      if train.track == track.name and problems[at].is_empty() { fail BadDraft.traffic_in_the_way }
+    }
+  }
+
+  Plan { start, trains, moves, problems, traffic }
 }
 
-// Returns the yard once the first `done` moves have been made.
-pub fn Plan.yard_after(self, done: Size) -> Yard {
+// Whether a move after the first `done` is on this track.
+pub fn is_used_after(done: Size, track: Size, moves: [Move]) -> Bool {
+  claim result == any at, move in moves { at >= done and move.track == track }
+
+  done < moves.size and moves[done..].any(move => move.track == track)
+}
+
+// Returns the yard as the first `done` moves would leave it, if nothing had arrived or left.
+pub fn Plan.planned_yard(self, done: Size) -> Yard {
   require done <= @moves.size
   claim never panics
   claim result.position() == replayed(@start.position(), @moves[..done])
   claim result.is_rearranged(@start)
 
   @start.after(@moves[..done]) catch _ { panic("Plan.new has made these moves") }
+}
+
+pub spec fn Plan.position_after(self, done: Size) -> Position {
+  with_traffic(replayed(@start.position(), @moves.first_items(done)), @traffic, done)
+}
+
+// Returns the yard after move `done`, with all that arrived or left before a later one was
+// reported. The moves can all be made first, since none comes back to a track that has had traffic.
+pub fn Plan.layout_after(self, done: Size) -> Layout {
+  require done <= @moves.size
+  claim result.shows(@start, @position_after(done))
+
+  var layout = @planned_yard(done).layout()
+  for event in @traffic {
+    if event.after_move > done { continue }
+    edit wagons = layout.tracks[event.track].wagons
+    match event.change {
+      :departure(_, _) => wagons.clear()
+    }
+  }
+
+  layout
 }
 
 // Returns how many moves have to be made before a train is ready, or none if it has no plan.
@@ -96,16 +162,18 @@ pub fn Plan.ready_after(self, train_at: Size) -> Size? {
   last + 1
 }
 
-// Whether a train is ready in `yard`, which is how the first `done` moves leave it. One that only
-// happens to stand there, with no plan or with moves still to come on its track, isn't.
-pub fn Plan.is_ready(self, train_at: Size, done: Size, yard: Yard) -> Bool {
+// Whether a train is ready after the first `done` moves. One that only happens to stand complete,
+// with no plan or with moves still to come on its track, isn't.
+pub fn Plan.is_ready(self, train_at: Size, done: Size) -> Bool {
   require train_at < @trains.size
-  claim result
-    == (@problems[train_at].is_empty()
-      and @trains[train_at].stands_in(yard)
-      and @leaves_alone(@trains[train_at], done))
+  claim result == (@problems[train_at].is_empty() and @leaves_alone(@trains[train_at], done))
+  claim if result and done <= @moves.size {
+    stands_at(@trains[train_at], @start, @position_after(done))
+  } by {
+    stands_once_left_alone(self, train_at, done)
+  }
 
-  @ready_after(train_at) is some(needed) and needed <= done and @trains[train_at].stands_in(yard)
+  @ready_after(train_at) is some(needed) and needed <= done
 }
 
 // No move after the first `done` is on the train's track.
@@ -129,10 +197,57 @@ pub proof fn stands_once_left_alone(plan: Plan, train_at: Size, done: Size) {
   if done < plan.moves.size { stands_once_left_alone(plan, train_at, done + 1) }
 }
 
+// The train is ready after move `done`, or was until it left after a later one.
+pub spec fn Plan.shows_ready(self, name: Name, done: Size) -> Bool {
+  (any at, train in @trains {
+    train.name == name and @problems[at].is_empty() and @leaves_alone(train, done)
+  })
+    or any event in @traffic {
+      event.change is :departure(train, _)
+        and train == name
+        and done < event.after_move
+        and not is_used_after(done, event.track, @moves)
+    }
+}
+
+// Returns the trains that are ready in `layout_after(done)`, in the list's order.
+pub fn Plan.ready_trains(self, done: Size) -> List<Name> {
+  claim every name: Name { result.has(name) == @shows_ready(name, done) }
+
+  var places = List<Name?>()
+  for at, train in @trains {
+    places.push(if @is_ready(at, done) { train.name } else { none })
+  }
+
+  // Undoing the departures, the latest first, puts each train back in its place.
+  for _, event in reverse @traffic {
+    if event.change is :departure(train, place) {
+      was_ready = done < event.after_move and not is_used_after(done, event.track, @moves)
+      places.insert(place, if was_ready { train } else { none })
+    }
+  }
+
+  places.filter_map(name => name)
+}
+
+// Takes out a train that leaves after move `done`.
+pub fn Plan.depart(edit self, train_at: Size, done: Size) {
+  require train_at < @trains.size, @is_ready(train_at, done)
+
+  train = @trains.remove(train_at)
+  _ = @problems.remove(train_at)
+  @problems = @problems.map(problems => {
+    still_reported(problems, problems.filter_map(problem => problem.after_departure(train.name)))
+  })
+
+  track = @start.find_track(train.track) else panic("a planned train has a track")
+  @traffic.push(Event { after_move: done, track, change: :departure(train.name, train_at) })
+}
+
 // A plan is saved as its draft, and is checked again when that's read.
 pub Plan is StandIn {
   fn stand_in(self) -> Draft {
-    Draft { start: @start, trains: @trains, moves: @moves, problems: @problems }
+    Draft { start: @start, trains: @trains, moves: @moves, problems: @problems, traffic: @traffic }
   }
 
   fn from_stand_in(take draft: Draft) -> Plan? {

@@ -12,9 +12,9 @@ fn draft() -> Draft {
 
 test "a plan gives the yard after each move" {
   plan = Plan.new(draft())
-  expect picture(plan.yard_after(0)) == ": abc|||d"
-  expect picture(plan.yard_after(3)) == "bc: |a||d"
-  expect picture(plan.yard_after(5)) == ": |ba|c|d"
+  expect picture(plan.planned_yard(0)) == ": abc|||d"
+  expect picture(plan.planned_yard(3)) == "bc: |a||d"
+  expect picture(plan.planned_yard(5)) == ": |ba|c|d"
 }
 
 test "a train is ready after the last move on its track" {
@@ -39,9 +39,9 @@ test "a train that only happens to stand isn't ready" {
     problems: [[], [Problem { kind: :no_moves_found }]],
   })
 
-  expect picture(plan.yard_after(2)) == ": a|b"
-  expect not plan.is_ready(0, 2, plan.yard_after(2)) and plan.is_ready(0, 4, plan.yard_after(4))
-  expect not plan.is_ready(1, 4, plan.yard_after(4))
+  expect picture(plan.planned_yard(2)) == ": a|b"
+  expect not plan.is_ready(0, 2) and plan.is_ready(0, 4)
+  expect not plan.is_ready(1, 4)
 }
 
 test "a draft can't count the same wagons as two trains" {
@@ -52,4 +52,24 @@ test "a draft can't count the same wagons as two trains" {
 
   twice.problems[4].push(Problem { kind: :track_taken })
   expect Plan.new(twice).ready_after(4) is none
+}
+
+test "a departure shows from its move on, and earlier moves keep their ready trains in order" {
+  var plan = Plan.new(draft())
+  plan.depart(2, 4)
+  for at in each([0, 0], [1, 0]) { plan.depart(at, 5) }
+  expect plan.trains == [train(0, "x")]
+  expect [3, 4, 5].map(done => picture(Yard.new(plan.layout_after(done))))
+    == ["bc: |a||d", "b: |a|c|", ": |||"]
+  expect [3, 4, 5].map(done => plan.ready_trains(done).join(" ")) == ["d", "c", ""]
+
+  plan = Plan.new(draft())
+  for at in each([0, 0], [1, 1], [2, 1], [1, 0]) { plan.depart(at, 5) }
+  expect plan.ready_trains(4) == ["c", "d"]
+}
+
+test "a saved plan isn't read if its traffic is in the way of a move or a train" {
+  // Track 0 has a move to come, 3 has a planned train, and there's no 4.
+  event = Event { after_move: 2, track: each(0, 3, 4), change: :departure("z", 0) }
+  expect Plan.new(Draft { ..draft(), traffic: [event] }) fails :traffic_in_the_way
 }

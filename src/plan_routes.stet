@@ -8,7 +8,7 @@ import ./refusals
 import ./shift { Shift, Stage, Work }
 import ./state { database }
 import ./trains { Problem }
-import ./yard { Direction, Locomotive, Track, carried, replayed }
+import ./yard { Direction, Layout, Locomotive, Name, Track, carried, replayed }
 
 pub fn add_routes(edit router: http.Router<Text>) {
   router.write("POST /plans", create)
@@ -138,7 +138,7 @@ data Inspection is Json {
   moved_wagons: List<Text>,
   locomotive: Locomotive,
   tracks: List<Track>,
-  ready_trains: List<Text>,
+  ready_trains: List<Name>,
 }
 
 fn show_move(_: SignedIn<Text>, request: Request, id: Str, number: Size) -> Inspection {
@@ -148,8 +148,8 @@ fn show_move(_: SignedIn<Text>, request: Request, id: Str, number: Size) -> Insp
 fn inspect(plan: Plan, number: Size) -> Inspection {
   claim succeeds == (number <= plan.moves.size)
   claim if succeeds {
-    result.locomotive == plan.yard_after(number).locomotive
-      and result.tracks == plan.yard_after(number).tracks
+    result.locomotive == plan.layout_after(number).locomotive
+      and result.tracks == plan.layout_after(number).tracks
   }
 
   claim if succeeds and number == 0 { result.move is none and result.moved_wagons.is_empty() }
@@ -161,30 +161,23 @@ fn inspect(plan: Plan, number: Size) -> Inspection {
   }
 
   claim if succeeds {
-    every name: Text {
-      result.ready_trains.has(name) == any at, train in plan.trains {
-        train.name == name and plan.is_ready(at, number, plan.yard_after(number))
-      }
+    every name: Name {
+      result.ready_trains.has(name) == plan.shows_ready(name, number)
     }
   }
 
   if number > plan.moves.size { fail error.not_found("The plan has no such move.") }
-  yard = plan.yard_after(number)
-  var ready_trains = List<Text>()
-  for at, train in plan.trains {
-    if plan.is_ready(at, number, yard) { ready_trains.push(train.name) }
-  }
-
+  Layout { locomotive, tracks } = plan.layout_after(number)
   Inspection {
     move: if number > 0 { move_view(plan, number - 1) } else { none },
     moved_wagons: if number > 0 {
-      yard.just_moved(plan.moves[number - 1]).map(wagon => Text(wagon))
+      plan.planned_yard(number).just_moved(plan.moves[number - 1]).map(wagon => Text(wagon))
     } else {
       []
     },
-    locomotive: yard.locomotive,
-    tracks: yard.tracks,
-    ready_trains,
+    locomotive,
+    tracks,
+    ready_trains: plan.ready_trains(number),
   }
 }
 
@@ -195,7 +188,7 @@ pub proof fn report_commits_what_was_inspected(shift: Shift) {
     seen = inspect(work.plan, work.done)
     seen.locomotive == shift.yard.locomotive
       and seen.tracks == shift.yard.tracks
-      and every name: Text {
+      and every name: Name {
         seen.ready_trains.has(name) == any at, standing in shift.standings() {
           shift.trains[at].name == name and standing.status is :ready
         }

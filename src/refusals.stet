@@ -27,6 +27,8 @@ pub fn error_for(refusal: Refusal) -> error.Error {
     :plan_closed => error.conflict("The crew has ended its work on the plan.", code: "plan_closed")
     :no_such_move => error.bad_request("The plan has no such move.", code: "no_such_move")
     :already_further => error.conflict("A later move has been reported.", code: "already_further")
+    :no_such_train => error.new(404, "The list has no such train.", code: "no_such_train")
+    :not_ready => error.conflict("The train isn't ready.", code: "not_ready")
   }
 }
 

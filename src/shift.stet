@@ -12,6 +12,14 @@ pub type Stage = proposed | accepted | stopped | completed
 // A plan, and how far it has got. `done` is the number of moves that the crew has reported.
 pub data Work { id: Text, plan: Plan, stage: Stage = :proposed, done: Size = 0 }
 
+// Whether this has the same moves as `earlier`, under the same id, and has got at least as far.
+pub fn Work.continues(self, earlier: Work) -> Bool {
+  @id == earlier.id
+    and @plan.start == earlier.plan.start
+    and @plan.moves == earlier.plan.moves
+    and @done >= earlier.done
+}
+
 // `revision` goes up each time that the yard is recorded or changes. `work` is the latest plan,
 // which is dropped when the yard or the trains that it was made for are replaced.
 pub type Shift {
@@ -24,13 +32,13 @@ pub type Shift {
     work.plan.trains == @trains and work.done <= work.plan.moves.size
   }
 
-  // Until a plan is accepted, it starts from the yard as it is.
-  claim if @work is some(work) and work.stage is :proposed {
-    work.done == 0 and work.plan.start == @yard
-  }
+  claim if @work is some(work) and work.stage is :proposed { work.done == 0 }
 
-  // From then on, the yard is the plan's with just the reported moves made.
-  claim if @work is some(work) { @yard == work.plan.yard_after(work.done) }
+  // The yard is the plan's, with just the reported moves and all of the traffic.
+  claim if @work is some(work) {
+    @yard.layout() == work.plan.layout_after(work.done)
+      and every event in work.plan.traffic { event.after_move <= work.done }
+  }
 
   claim if @work is some(work) and work.stage is not :proposed {
     (work.stage is :completed) == (work.done == work.plan.moves.size)
@@ -45,19 +53,24 @@ pub type Shift {
   // Nothing replaces a plan, or takes back its reported moves, while the crew works on it.
   claim every method {
     if (old @work) is some(was) and was.stage is :accepted {
-      @work is some(work) and work.id == was.id and work.plan == was.plan and work.done >= was.done
+      @work is some(work) and work.continues(was)
     }
   }
 
-  // A train that's ready stays so, through any plan, until the yard or the list is replaced.
-  claim every method except [record_yard, list_trains] {
+  claim every method except [depart] {
+    if (old @work) is some(was) and was.stage is :accepted { @work?.plan == some(was.plan) }
+  }
+
+  // A train that's ready stays so, through any plan, until it leaves or the yard or the list is
+  // replaced.
+  claim every method except [record_yard, list_trains, depart] {
     @trains == old @trains and every at, standing in (old self).standings() {
       if standing.status is :ready { @standings()[at].status is :ready }
     }
   }
 
   // Until then, a train that has a plan keeps one too, wherever the crew stops.
-  claim every method except [record_yard, list_trains] {
+  claim every method except [record_yard, list_trains, depart] {
     if (old @work) is some(was) {
       @work is some(work) and every at, problems in was.plan.problems {
         if problems.is_empty() { work.plan.problems.get(at)?.size == 0 }
@@ -81,6 +94,8 @@ pub type Refusal =
   | plan_closed
   | no_such_move
   | already_further
+  | no_such_train
+  | not_ready
 
 // While it is, the wagons may not be where the yard says.
 pub fn Shift.is_crew_at_work(self) -> Bool {
@@ -160,6 +175,7 @@ pub fn Shift.propose(edit self, id: Str, take plan: Plan) {
   claim succeeds
     == (not (old self).is_crew_at_work()
       and (old plan).start == @yard
+      and (old plan).traffic.is_empty()
       and (old plan).trains == @trains
       and not (old self).is_set_back_by(old plan))
   claim if succeeds {
@@ -169,10 +185,8 @@ pub fn Shift.propose(edit self, id: Str, take plan: Plan) {
   }
 
   if @is_crew_at_work() { fail Refusal.crew_at_work }
-  if plan.start != @yard or plan.trains != @trains or @is_set_back_by(plan) {
-    fail Refusal.plan_outdated
-  }
-
+  if plan.start != @yard or not plan.traffic.is_empty() { fail Refusal.plan_outdated }
+  if plan.trains != @trains or @is_set_back_by(plan) { fail Refusal.plan_outdated }
   @work = Work { id, plan }
 }
 
@@ -181,7 +195,10 @@ pub fn Shift.accept(edit self, id: Str) {
   claim @yard == old @yard and @revision == old @revision
   claim succeeds == ((old @work) is some(was) and was.id == id and was.stage is not :stopped)
   claim if self != old self {
-    @work is some(work) and work.id == id and work.done == 0 and work.plan.start == @yard
+    @work is some(work)
+      and work.id == id
+      and work.done == 0
+      and work.plan.layout_after(0) == @yard.layout()
   }
 
   // The crew is then at work on the plan that the foreman saw, unless it has no moves.
@@ -206,13 +223,13 @@ pub fn Shift.accept(edit self, id: Str) {
 // Commits a plan's moves up to and including `last_move`. That ends the crew's work on it, unless
 // they're `still_working`. Repeating the latest report changes nothing.
 pub fn Shift.report(edit self, id: Str, last_move: Size, still_working: Bool) {
-  // The yard is the plan's start with just those moves made, whatever was reported before.
+  // Just the moves since the last report are made, and no wagon comes or goes.
   claim if self != old self {
     (old @work) is some(was)
       and was.id == id
       and was.stage is :accepted
-      and @yard.position() == replayed(was.plan.start.position(), was.plan.moves[..last_move])
-      and @yard.is_rearranged(was.plan.start)
+      and @yard.position() == replayed((old @yard).position(), was.plan.moves[was.done..last_move])
+      and @yard.is_rearranged(old @yard)
   }
 
   claim if succeeds { @work?.done == some(last_move) } else { self == old self }
@@ -255,12 +272,27 @@ pub fn Shift.report(edit self, id: Str, last_move: Size, still_working: Bool) {
   if work.stage is not :accepted { fail Refusal.plan_closed }
   if last_move < work.done { fail Refusal.already_further }
 
-  yard = work.plan.yard_after(last_move)
+  yard = @yard.after(work.plan.moves[work.done..last_move]) catch _ {
+    panic("a kept plan's remaining moves are legal")
+  }
+
   if last_move > work.done { @revision += 1 }
   work.stage = stage
   work.done = last_move
   @work = work
   @yard = yard
+}
+
+// Takes a ready train out of the yard, the list and the plan, and returns it.
+pub fn Shift.depart(edit self, name: Str) -> Train {
+  at = @trains.find_where(train => train.name == name) else fail Refusal.no_such_train
+  if @standings()[at].status is not :ready { fail Refusal.not_ready }
+  track = @yard.find_track(@trains[at].track) else panic("a ready train has a track")
+
+  if edit @work is some(work) { work.plan.depart(at, work.done) }
+  @yard.clear(track)
+  @revision += 1
+  @trains.remove(at)
 }
 
 pub fn Shift.work_named(self, id: Str) -> read Work {
@@ -354,12 +386,5 @@ fn Shift.is_ready(self, train_at: Size) -> Bool {
   claim if result { @trains[train_at].stands_in(@yard) }
 
   work = @work else return @trains[train_at].stands_in(@yard)
-  prove if work.plan.problems[train_at].is_empty()
-      and work.plan.leaves_alone(@trains[train_at], work.done) {
-    @trains[train_at].stands_in(@yard)
-  } by {
-    stands_once_left_alone(work.plan, train_at, work.done)
-  }
-
-  work.plan.is_ready(train_at, work.done, @yard)
+  work.plan.is_ready(train_at, work.done)
 }

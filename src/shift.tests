@@ -135,3 +135,32 @@ test "however often the crew stops, each train that had a plan ends up ready" (
     expect shift.revision < 1_000  // The plans don't go around in circles.
   }
 }
+
+test "only a ready train leaves, and no report brings it back" {
+  var shift = accepted()
+  expect shift.depart("a") fails :not_ready
+  shift.report("p", 2, still_working: true)
+  expect shift.depart("a") == train(1, "a")
+  expect shift.depart("a") fails :no_such_train
+
+  (last_move, expected) = each((2, ": bc||"), (3, "b: c||"), (4, ": c||b"))
+  shift.report("p", last_move, each(false, true))
+  expect picture(shift.yard) == expected and shift.trains == [train(2, "b")]
+}
+
+test "a departure changes only the problems that its train caused" {
+  var shift = Shift.new()
+  shift.record_yard(yard_of(1, [(1, "a"), (1, "b"), (1, "c")]), 0)
+  shift.list_trains([train(0, "a"), train(1, "b"), train(0, "c"), train(1, "abx")])
+  shift.plan_as("p")
+  _ = shift.depart("a")
+  expect shift.statuses() == [:ready, :no_plan, :no_plan]
+  expect shift.standings()[1].problems == [Problem { kind: :not_planned_yet }]
+  expect shift.standings()[2].problems == [
+    Problem { kind: :longer_than_track },
+    Problem { kind: :track_taken, taken_by: "b" },
+    Problem { kind: :unknown_wagon, wagon: "a" },
+    Problem { kind: :wagon_taken, wagon: "b", taken_by: "b" },
+    Problem { kind: :unknown_wagon, wagon: "x" },
+  ]
+}

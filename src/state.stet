@@ -87,8 +87,5 @@ fn keeps_crew_plan(before: Shift, after: Shift) -> Bool {
   was = before.work else return true
   if was.stage is not :accepted { return true }
   work = after.work else return false
-  work.id == was.id
-    and work.plan == was.plan
-    and work.stage is not :proposed
-    and work.done >= was.done
+  work.continues(was) and work.plan == was.plan and work.stage is not :proposed
 }

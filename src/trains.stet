@@ -62,13 +62,32 @@ pub type ProblemKind =
   | unknown_wagon
   | wagon_listed_twice
   | wagon_taken
-  // Only the planner finds the rest.
+  // Only the planner finds these three.
   | no_room_for_other_wagons
   | no_moves_found
   | plan_too_long
+  // A kept plan left the train out, for reasons that have all gone since.
+  | not_planned_yet
 
 // A reason why a train has no plan. `taken_by` is the train that has the track or the wagon.
 pub data Problem is Json { kind: ProblemKind, wagon: Name? = none, taken_by: Name? = none }
+
+// What's left of a problem once this train has gone, and taken its wagons with it.
+pub fn Problem.after_departure(self, train: Name) -> Problem? {
+  if @taken_by != some(train) { return self }
+  match @kind {
+    :track_taken => none
+    :wagon_taken => Problem { kind: :unknown_wagon, wagon: @wagon }
+    else => self
+  }
+}
+
+// Returns the problems to report in place of `before`, if only `left` remain. A train that was left
+// out always has one, since no moves assemble it.
+pub fn still_reported(before: [Problem], take left: List<Problem>) -> List<Problem> {
+  if left.is_empty() and not before.is_empty() { return [Problem { kind: :not_planned_yet }] }
+  left
+}
 
 // A train's place in the queue for tracks and wagons. Those that already stand complete come first,
 // and otherwise they're in the list's order.

@@ -47,6 +47,8 @@ pub spec fn places_of(wagon: Name, locomotive: Locomotive, tracks: [Track]) -> I
   locomotive.wagons.count_of(wagon) + tracks.sum(track => track.wagons.count_of(wagon))
 }
 
+pub spec fn Yard.places_of(self, wagon: Name) -> Int { places_of(wagon, @locomotive, @tracks) }
+
 pub fn Yard.empty() -> Yard { Yard { locomotive: Locomotive { limit: 0 }, tracks: [] } }
 
 // The layout could be a real yard's, and isn't too large.
@@ -138,6 +140,19 @@ pub spec fn Yard.position(self) -> Position {
   Position { coupled: @locomotive.wagons, tracks: @tracks.map(track => track.wagons) }
 }
 
+// The layout has this yard's tracks and limits, with the wagons standing as in `position`.
+pub spec fn Layout.shows(self, yard: Yard, position: Position) -> Bool {
+  @locomotive.limit == yard.locomotive.limit
+    and @locomotive.wagons == position.coupled
+    and @tracks.size == yard.tracks.size
+    and @tracks.size == position.tracks.size
+    and every at, track in @tracks {
+      track.name == yard.tracks[at].name
+        and track.capacity == yard.tracks[at].capacity
+        and track.wagons == position.tracks[at]
+    }
+}
+
 // While the locomotive is on a track, its wagons and the track's form one line. A move only changes
 // where that line is uncoupled, so no wagon can get past another.
 pub spec fn moved(before: Position, move: Move) -> Position {
@@ -166,16 +181,18 @@ pub spec fn Yard.allows_all(self, moves: [Move]) -> Bool {
   every at, move in moves { @allows(replayed(@position(), moves[..at]), move) }
 }
 
-// The two have the same tracks, limits and wagons, wherever those stand.
-pub spec fn Yard.is_rearranged(self, other: Yard) -> Bool {
+// The two have the same tracks and limits.
+pub spec fn Yard.has_tracks_of(self, other: Yard) -> Bool {
   @locomotive.limit == other.locomotive.limit
     and @tracks.size == other.tracks.size
-    and (every at, track in @tracks {
+    and every at, track in @tracks {
       track.name == other.tracks[at].name and track.capacity == other.tracks[at].capacity
-    })
-    and every wagon: Name {
-      places_of(wagon, @locomotive, @tracks) == places_of(wagon, other.locomotive, other.tracks)
     }
+}
+
+// They have the same wagons too, wherever those stand.
+pub spec fn Yard.is_rearranged(self, other: Yard) -> Bool {
+  @has_tracks_of(other) and every wagon: Name { @places_of(wagon) == other.places_of(wagon) }
 }
 
 pub fn Yard.apply(edit self, move: Move) {
@@ -248,6 +265,26 @@ pub fn Yard.just_moved(self, move: Move) -> [Name] {
     :push => @tracks[move.track].wagons[..move.count]
   }
 }
+
+pub spec fn cleared(before: Position, track: Size) -> Position {
+  if track >= before.tracks.size { return before }
+  Position { ..before, tracks: before.tracks.with_item_at(track, []) }
+}
+
+// Takes all of a track's wagons out of the yard.
+pub fn Yard.clear(edit self, track: Size) {
+  require track < @tracks.size
+  claim @position() == cleared((old self).position(), track) and @has_tracks_of(old self)
+  claim every wagon: Name {
+    @places_of(wagon) == (old self).places_of(wagon) - (old @tracks)[track].wagons.count_of(wagon)
+  }
+
+  @tracks[track].wagons.clear()
+}
+
+pub fn Yard.find_track(self, name: Str) -> Size? { @tracks.find_where(track => track.name == name) }
+
+pub fn Yard.layout(self) -> Layout { Layout { locomotive: @locomotive, tracks: @tracks } }
 
 // A yard is saved as its layout, and is checked again when that's read.
 pub Yard is StandIn {

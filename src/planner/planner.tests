@@ -6,7 +6,7 @@ fn kinds(plan: Plan) -> List<List<ProblemKind>> {
   plan.problems.map(problems => problems.map(problem => problem.kind))
 }
 
-fn end_of(plan: Plan) -> Yard { plan.yard_after(plan.moves.size) }
+fn end_of(plan: Plan) -> Yard { plan.planned_yard(plan.moves.size) }
 
 test "wagons that are already in order move together" {
   plan = make_plan(yard_of(3, [(4, "abcd"), (4, "")]), [train(1, "abc")])
@@ -176,11 +176,11 @@ test "wherever the crew stops, the rest is planned and no ready train is touched
   Day { yard, trains } = random_day(seed, Int(seed % 6) + 1, [10; 6], 30, 3, 6)
   first = make_plan(yard, trains)
   done = Int(stop) % (first.moves.size + 1)
-  stopped = first.yard_after(done)
+  stopped = first.planned_yard(done)
   rest = make_plan(stopped, trains)
   expect kinds(rest) == [[], [], []] and end_of(rest).locomotive.wagons.is_empty()
   for at in 0..trains.size {
-    if first.is_ready(at, done, stopped) { expect rest.ready_after(at) == 0 }
+    if first.is_ready(at, done) { expect rest.ready_after(at) == 0 }
   }
 }
 
@@ -198,7 +198,7 @@ test "once a plan has 50,000 moves, the other trains are reported" {
 
   // Moves that are carried over count too, so a plan grows only as the crew works it off.
   expect make_plan(yard, trains, first_moves: plan.moves) == plan
-  rest = make_plan(plan.yard_after(40_000), trains, first_moves: plan.moves[40_000..])
+  rest = make_plan(plan.planned_yard(40_000), trains, first_moves: plan.moves[40_000..])
   expect kinds(rest)[49] == []
 }
 
@@ -211,7 +211,8 @@ test "any yard and list gets a plan, which spares the trains that are ready" (
   plan = make_plan(yard, trains)
   for at, problems in check_trains(trains, yard) {
     if problems.is_empty() and trains[at].stands_in(yard) { expect plan.ready_after(at) == 0 }
-    expect plan.is_ready(at, plan.moves.size, end_of(plan)) == plan.problems[at].is_empty()
+    is_ready = plan.is_ready(at, plan.moves.size) and plan.trains[at].stands_in(end_of(plan))
+    expect is_ready == plan.problems[at].is_empty()
   }
 
   // The locomotive ends up empty, if its wagons had room to start with.
