@@ -4,12 +4,19 @@
 pub const admin_role = 1
 
 pub type Job = dispatcher | foreman | crew
-pub type Action = record_yard | list_trains | make_plan | accept_plan | report_moves
+
+pub type Action =
+  | record_yard
+  | record_traffic
+  | list_trains
+  | make_plan
+  | accept_plan
+  | report_moves
 
 pub table may(job: Job?, action: Action) -> Bool {
-  some(:dispatcher) or some(:foreman) | :record_yard or :make_plan => true
-  some(:dispatcher)                   | :list_trains               => true
-  some(:foreman)                      | :accept_plan               => true
-  some(:crew) or some(:foreman)       | :report_moves              => true
-  _                                   | _                          => false
+  some(:dispatcher) or some(:foreman) | :record_yard or :record_traffic or :make_plan => true
+  some(:dispatcher)                   | :list_trains  => true
+  some(:foreman)                      | :accept_plan  => true
+  some(:crew) or some(:foreman)       | :report_moves => true
+  _                                   | _             => false
 }

@@ -12,6 +12,7 @@ import server/saved_state
 import ./access
 import ./accounts
 import ./plan_routes
+import ./register_routes
 import ./state { database }
 import ./train_routes
 import ./yard_routes
@@ -23,6 +24,7 @@ fn add_routes(edit router: http.Router<Text>) {
   router.with(http.Options { max_body: 2_000_000 }, group => {
     yard_routes.add_routes(edit group)
     train_routes.add_routes(edit group)
+    register_routes.add_routes(edit group)
   })
 
   router.with(http.Options { cpu: 30s }, group => plan_routes.add_routes(edit group))

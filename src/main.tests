@@ -356,6 +356,81 @@ test "a crew that's still working keeps the yard, and an earlier reading can't u
   })
 }
 
+const day_trains = `{"name":"T1","track":"Quay","wagons":["101","102"]},`
+  + `{"name":"T2","track":"Spur","wagons":["103","104"]},`
+  + `{"name":"T3","track":"Quay","wagons":["201","202"]}`
+
+// Its plan assembles T1 with moves 1 and 2, and T2 with moves 3 and 4. It leaves out T3.
+fn start_day(trains: Str = day_trains) -> Team {
+  team = hire_team()
+  yard = `{"revision":0,"locomotive":{"limit":2},"tracks":[`
+    + `{"name":"North","capacity":5,"wagons":["101","102","103","104"]},`
+    + `{"name":"Quay","capacity":3},{"name":"Spur","capacity":3},`
+    + `{"name":"Inbound","capacity":4,"wagons":["900"]}]}`
+  expect team.dispatcher.put("/yard", yard).status() == 200
+  expect team.dispatcher.put("/trains", `{"trains":[` + trains + "]}").status() == 200
+  team
+}
+
+// These three return the plan's address.
+fn Team.make_plan(self) -> Text { "/plans/{@dispatcher.post("/plans", "").text_at("id")}" }
+
+fn Team.accept_plan(self) -> Text {
+  address = @make_plan()
+  expect @foreman.post("{address}/accept", "").status() == 200
+  address
+}
+
+fn Team.get_under_way(self) -> Text {
+  address = @accept_plan()
+  expect @crew.post("{address}/report", still_working_after_2).status() == 200
+  address
+}
+
+const still_working_after_2 = `{"last_completed_move":2,"still_working":true}`
+const not_planned_yet = `[{"kind":"not_planned_yet"}]`
+
+fn depart(by: TestClient, name: Str) -> Reply {
+  by.post("/departures", json.object().put("train", name).finish())
+}
+
+fn refusal_in(reply: Reply) -> Text { "{reply.status()} {reply.text_at("error")}" }
+
+test "a ready train leaves while the crew works" with scenarios {
+  with_server(() => {
+    team = start_day()
+    (address, crew) = (team.get_under_way(), team.crew)
+    (moves, first_move) = (crew.get(address).json_at("moves"), crew.get("{address}/moves/1"))
+    before = Clock.now()
+    entry = depart(team.foreman, "T1")
+    stamp = entry.text_at("time")
+    expect entry.status() == 201
+      and entry.body.replace(stamp, "")
+        == `{"revision":3,"time":"","kind":"departure","track":"Quay","wagons":["101","102"],"train":"T1"}`
+    expect stamp.ends_with("Z")
+      and before - 1ms <= json.decode<Moment>(json.quote(stamp)) <= Clock.now()
+    expect crew.get("/register").json_at("entries") == "[{entry.body}]"
+
+    unknown = `[{"kind":"unknown_wagon","wagon":"201"},{"kind":"unknown_wagon","wagon":"202"}]`
+    (list, plan) = (crew.get("/trains"), crew.get(address))
+    expect statuses_in(list) == ["waiting", "no_plan"]
+      and list.json_at("trains.1.problems") == unknown
+    expect plan.text_at("stage") == "accepted" and plan.int_at("moves.size") == 4
+    expect plan.json_at("moves") == moves and plan.json_at("unplanned.0.problems") == unknown
+    expect plan.json_at("planned") == `[{"name":"T2","track":"Spur","ready_after_move":4}]`
+
+    last = crew.get("{address}/moves/2")
+    expect last.json_at("moved_wagons") == `["101","102"]` and last.json_at("ready_trains") == "[]"
+    expect picture_in(last) == ": 103104|||900" and picture_in(first_move) == "101102: 103104|||900"
+    expect crew.get("{address}/moves/1").body == first_move.body
+
+    expect crew.post("{address}/report", still_working_after_2).status() == 200
+    expect refusal_in(depart(team.foreman, "T1")) == "404 no_such_train"
+    yard = crew.get("/yard")
+    expect picture_in(yard) == ": 103104|||900" and yard.int_at("revision") == 3
+  })
+}
+
 data ShownMove { direction: Text, track: Text, count: Int }
 data ShownPlan is Json { id: Text, moves: List<ShownMove> }
 
@@ -520,6 +595,11 @@ fn set_up_people(name: Str) -> Customer {
   (dispatcher, foreman) = (hire("{name}-dora", "dispatcher"), hire("{name}-frank", "foreman"))
   var crew = hire("{name}-chris", "crew")
   admin = log_in("admin")
+  _ = propose(dispatcher)
+  Team { dispatcher, foreman, crew }.work()
+  _ = depart(foreman, "ba")
+  _ = crew.get("/register")
+
   address = propose(dispatcher)
   _ = foreman.get("{address}/moves/1")
   _ = foreman.post("{address}/accept", "")

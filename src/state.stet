@@ -3,11 +3,13 @@ import error
 import server/saved_state { Tx }
 import server/store
 import ./access { Action, Job }
+import ./register { Entry }
 import ./shift { Shift }
 
 pub type State {
   pub jobs: store.Table<Text, Job> = store.Table(),  // by member id
   pub shift: Shift = Shift.new(),
+  pub register: store.Table<Int, Entry> = store.Table(),  // by revision
 }
 
 pub State is store.Tables
@@ -18,7 +20,7 @@ fn State.allows(self, user_id: Str, action: Action) -> Bool {
   // The rules and the routes both call this, so only a claim would notice a mistake in it.
   claim result
     == (@jobs.row(user_id) is some(job) and match action {
-      :record_yard | :make_plan => job is :dispatcher | :foreman
+      :record_yard | :record_traffic | :make_plan => job is :dispatcher | :foreman
       :list_trains => job is :dispatcher
       :accept_plan => job is :foreman
       :report_moves => job is :crew | :foreman
@@ -37,11 +39,48 @@ pub State is saved_state.Stored {
   keeps_members = true
 
   fn rules(before: State, after: State, edit tx: Tx) {
-    State { jobs, shift } = after  // A new field won't compile until it's listed here.
+    State { jobs, shift, register } = after  // A new field won't compile until it's listed here.
 
     by_admin = tx.role >= access.admin_role or jobs.all_changes(before.jobs, (_, _, _) => false)
     kept_by_admin = tx.keeps_rule("only the admin gives out jobs", by_admin)
     proved require kept_by_admin
+
+    only_grows = register.all_changes(
+      before.register,
+      (revision, was, _) => was is none and revision == shift.revision,
+    )
+    kept_register =
+      tx.keeps_rule("the register only gains an entry for the present revision", only_grows)
+    proved require kept_register
+
+    new_entry = if before.register.has(shift.revision) {
+      none
+    } else {
+      register.get(shift.revision)
+    }
+
+    // Shift's methods keep these two, but a route could put a whole other Shift in its place.
+    is_revised = shift.revision > before.shift.revision
+      or (shift.revision == before.shift.revision and shift.yard == before.shift.yard)
+    kept_revision = tx.keeps_rule("the revision goes up whenever the yard changes", is_revised)
+    proved require kept_revision
+
+    is_plan_kept = keeps_crew_plan(before.shift, shift, is_traffic: new_entry is not none)
+    kept_plan = tx.keeps_rule("a crew at work keeps its plan", is_plan_kept)
+    proved require kept_plan
+
+    // An arrival or a departure is held to exactly what its entry says, in place of the rules
+    // below.
+    if new_entry is some(entry) {
+      may_register = before.allows(tx.user_id, :record_traffic)
+      kept_traffic = tx.keeps_rule("only a dispatcher or a foreman records traffic", may_register)
+      proved require kept_traffic
+
+      is_true = entry.time == tx.now and entry.accounts_for(before.shift, shift)
+      kept_entry = tx.keeps_rule("an entry says just what was changed, and when", is_true)
+      proved require kept_entry
+      return
+    }
 
     yard_action: Action = if before.shift.is_crew_at_work() { :report_moves } else { :record_yard }
     is_same_yard = shift.yard == before.shift.yard and shift.revision == before.shift.revision
@@ -71,21 +110,13 @@ pub State is saved_state.Stored {
       shift.trains == before.shift.trains or before.allows(tx.user_id, :list_trains)
     kept_trains = tx.keeps_rule("only a dispatcher lists the trains", may_change_trains)
     proved require kept_trains
-
-    // Shift's methods keep these two, but a route could put a whole other Shift in its place.
-    is_revised = shift.revision > before.shift.revision
-      or (shift.revision == before.shift.revision and shift.yard == before.shift.yard)
-    kept_revision = tx.keeps_rule("the revision goes up whenever the yard changes", is_revised)
-    proved require kept_revision
-
-    kept_plan = tx.keeps_rule("a crew at work keeps its plan", keeps_crew_plan(before.shift, shift))
-    proved require kept_plan
   }
 }
 
-fn keeps_crew_plan(before: Shift, after: Shift) -> Bool {
+// Only traffic may bring the plan's trains up to date.
+fn keeps_crew_plan(before: Shift, after: Shift, is_traffic: Bool) -> Bool {
   was = before.work else return true
   if was.stage is not :accepted { return true }
   work = after.work else return false
-  work.continues(was) and work.plan == was.plan and work.stage is not :proposed
+  work.continues(was) and work.stage is not :proposed and (is_traffic or work.plan == was.plan)
 }

@@ -143,3 +143,48 @@ test "nobody can take a plan from a crew that's at work" {
 
   expect not is_allowed(before, "foreman", state => state.shift = other)
 }
+
+// "a" is ready, and the crew is at work on "b".
+fn with_ready_train() -> State {
+  var state = staffed()
+  state.shift.record_yard(yard_of(1, [(1, "a"), (1, "b"), (1, ""), (1, "")]), 0)
+  state.shift.list_trains([train(0, "a"), train(2, "b")])
+  state.shift.propose("p", state.shift.next_plan())
+  state.shift.accept("p")
+  state
+}
+
+fn with_departure() -> State {
+  var state = with_ready_train()
+  state.register.insert(2, register.depart(edit state.shift, "a", Moment.epoch()))
+  state
+}
+
+test "only a dispatcher or a foreman records traffic" {
+  after = with_departure()
+  user_id = each("admin", "dispatcher", "foreman", "crew", "")
+  is_recorded = is_allowed(with_ready_train(), user_id, state => state = copy after)
+  expect is_recorded == (user_id is "dispatcher" | "foreman")
+}
+
+test "an entry has to say just what was changed" {
+  var after = with_departure()
+  match each("no change", "a report too", "other wagons", "another time") {
+    "no change" => after.shift = with_ready_train().shift
+    "a report too" => after.shift.report("p", 0, false)
+    "other wagons" => expect after.register.update(2, entry => entry.wagons = ["b"])
+    else => expect after.register.update(2, entry => entry.time += 1h)
+  }
+
+  expect not is_allowed(with_ready_train(), "foreman", state => state = copy after)
+}
+
+test "nobody can edit or remove an entry" {
+  var after = with_departure()
+  match each("removed", "edited") {
+    "removed" => after.register.remove(2)
+    else => expect after.register.update(2, entry => entry.track = "1")
+  }
+
+  expect not is_allowed(with_departure(), each("admin", "foreman"), state => state = copy after)
+}

@@ -1,0 +1,36 @@
+// The register of arrivals and departures. Each entry comes from the change that it describes.
+import json { Json }
+import ./shift { Shift }
+import ./trains { TrainWagons }
+import ./yard { Name }
+
+pub type Kind = arrival | departure
+
+// `revision` is the yard's new one. Only a departure has a `train`.
+pub data Entry is Json {
+  revision: Int,
+  time: Moment,
+  kind: Kind,
+  track: Name,
+  wagons: TrainWagons,
+  train: Name? = none,
+}
+
+pub fn depart(edit shift: Shift, name: Str, time: Moment) -> Entry {
+  train = shift.depart(name)
+  Entry {
+    revision: shift.revision,
+    time,
+    kind: :departure,
+    track: train.track,
+    wagons: train.wagons,
+    train: train.name,
+  }
+}
+
+// Whether doing just what this entry says turns `before` into `after`.
+pub fn Entry.accounts_for(self, before: Shift, after: Shift) -> Bool {
+  var shift = copy before
+  entry = depart(edit shift, @train else return false, @time) catch _ { return false }
+  entry == self and shift == after
+}

@@ -1,0 +1,39 @@
+// Recording that a train has left or that wagons have arrived, and reading the register.
+import json { Json }
+import server/http { Created, Reply, Request, Response, SignedIn }
+import server/verbs { Verbs }
+import ./refusals
+import ./register { Entry }
+import ./state { database }
+import ./yard { Name }
+
+const max_entries_shown = 500
+
+pub fn add_routes(edit router: http.Router<Text>) {
+  router.write("POST /departures", depart)
+  router.read("GET /register", show)
+}
+
+data Departure is Json { train: Name }
+
+fn depart(caller: SignedIn<Text>, request: Request, body: Departure) -> Response {
+  database.write(request, caller, (state, tx) => {
+    state.permit(tx.user_id, :record_traffic)
+    entry = register.depart(edit state.shift, body.train, tx.now) catch e {
+      fail refusals.error_for(e)
+    }
+
+    state.register.insert(entry.revision, entry)
+    Created(entry).respond()
+  })
+}
+
+data Entries is Json { entries: List<Entry> }
+
+fn show(_: SignedIn<Text>, request: Request) -> Entries {
+  database.read(request, state => {
+    var entries = state.register.all().reversed().limit(max_entries_shown).values()
+    entries.reverse()
+    Entries { entries }
+  })
+}
