@@ -394,6 +394,12 @@ fn depart(by: TestClient, name: Str) -> Reply {
   by.post("/departures", json.object().put("train", name).finish())
 }
 
+// `numbers` are separated by spaces.
+fn arrive(by: TestClient, track: Str, numbers: Str) -> Reply {
+  body = json.object().put("track", track).put("wagons", numbers.words().map(word => Text(word)))
+  by.post("/arrivals", body.finish())
+}
+
 fn refusal_in(reply: Reply) -> Text { "{reply.status()} {reply.text_at("error")}" }
 
 test "a ready train leaves while the crew works" with scenarios {
@@ -428,6 +434,157 @@ test "a ready train leaves while the crew works" with scenarios {
     expect refusal_in(depart(team.foreman, "T1")) == "404 no_such_train"
     yard = crew.get("/yard")
     expect picture_in(yard) == ": 103104|||900" and yard.int_at("revision") == 3
+  })
+}
+
+test "wagons that arrive outlast a restart and the crew's report, and are then planned"
+    with scenarios {
+  with_server(() => {
+    team = start_day()
+    (address, crew) = (team.get_under_way(), team.crew)
+    left = depart(team.foreman, "T1")
+    came = arrive(team.dispatcher, "Inbound", "201 202")
+    expect came.status() == 201
+      and came.body.replace(came.text_at("time"), "")
+        == `{"revision":4,"time":"","kind":"arrival","track":"Inbound","wagons":["201","202"]}`
+    expect picture_in(crew.get("/yard")) == ": 103104|||201202900"
+    list = crew.get("/trains")
+    expect statuses_in(list) == ["waiting", "no_plan"]
+    expect list.json_at("trains.1.problems") == not_planned_yet
+
+    kill()
+    start([])
+    expect report(crew, address, 4).text_at("stage") == "completed"
+    yard = crew.get("/yard")
+    expect picture_in(yard) == ": ||103104|201202900" and yard.int_at("revision") == 5
+
+    team.work()
+    expect crew.get("/plans/latest").json_at("planned.0")
+      == `{"name":"T2","track":"Spur","ready_after_move":0}`
+    expect picture_in(crew.get("/yard")) == ": |201202|103104|900"
+    expect team.dispatcher.put("/trains", trains_body([])).status() == 200
+    expect log_in("admin").get("/register").json_at("entries") == "[{left.body},{came.body}]"
+  })
+}
+
+test "an arrival or a departure is refused for the first reason, and changes nothing"
+    with scenarios {
+  with_server(() => {
+    team = start_day()
+    paths = ["/yard", "/trains", team.get_under_way()]
+    before = paths.map(path => team.crew.get(path).body)
+    for name in ["T2", "T3"] {
+      expect refusal_in(depart(team.foreman, name)) == "409 not_ready"
+    }
+
+    expect refusal_in(depart(team.foreman, "T9")) == "404 no_such_train"
+    for (track, numbers, expected) in [
+      ("North", "201", "409 track_in_use"),
+      ("Spur", "201", "409 track_in_use"),
+      ("Quay", "201", "409 track_in_use"),
+      ("Quay", "301 302", "409 track_in_use"),
+      ("Nowhere", "103", "400 unknown_track"),
+      ("North", "103", "400 wagon_listed_twice"),
+      ("Inbound", "201 201", "400 wagon_listed_twice"),
+      ("Inbound", "301 302 303 900", "400 wagon_listed_twice"),
+      ("Inbound", "301 302 303 304", "400 track_overfull"),
+      ("Inbound", "", "400 bad_request"),
+    ] {
+      expect refusal_in(arrive(team.foreman, track, numbers)) == expected
+    }
+
+    for person in [team.crew, log_in("admin")] {
+      expect refusal_in(depart(person, "T1")) == "403 not_your_job"
+      expect refusal_in(arrive(person, "Inbound", "301")) == "403 not_your_job"
+    }
+
+    expect paths.map(path => team.crew.get(path).body) == before
+    expect team.crew.get("/register").body == `{"entries":[]}`
+    expect arrive(team.dispatcher, "Inbound", "301 302 303").int_at("revision") == 3
+  })
+}
+
+test "a stopped plan is kept through traffic, and the next begins with its remaining moves"
+    with scenarios {
+  with_server(() => {
+    team = start_day()
+    address = team.accept_plan()
+    expect report(team.crew, address, 3).status() == 200
+    twice = arrive(team.foreman, "Inbound", "103")
+    expect refusal_in(twice) == "400 wagon_listed_twice"
+      and twice.text_at("message").contains("103")
+    expect arrive(team.foreman, "North", "301").status() == 201
+    expect depart(team.dispatcher, "T1").status() == 201
+    expect team.crew.get(address).text_at("stage") == "stopped"
+    expect team.dispatcher.post("/plans", "").json_at("moves")
+      == `[{"number":1,"direction":"push","track":"Spur","count":2}]`
+  })
+}
+
+test "with no crew at work, only an arrival in the way of a move drops the plan" with scenarios {
+  with_server(() => {
+    team = start_day()
+    (address, crew) = (team.make_plan(), team.crew)
+    expect arrive(team.foreman, "Inbound", "301").status() == 201
+    expect refusal_in(arrive(team.foreman, "North", "302 303")) == "400 track_overfull"
+    expect crew.get(address).text_at("stage") == "proposed"
+    expect picture_in(crew.get("{address}/moves/0")) == ": 101102103104|||301900"
+
+    expect arrive(team.foreman, "North", "302").status() == 201
+    expect picture_in(crew.get("/yard")) == ": 302101102103104|||301900"
+    expect crew.get(address).status() == 404
+    expect statuses_in(crew.get("/trains")) == ["waiting", "waiting", "no_plan"]
+  })
+}
+
+test "a train that arrives complete isn't ready until the next plan" with scenarios {
+  with_server(() => {
+    team = start_day()
+    address = team.get_under_way()
+    expect depart(team.foreman, "T1").status() == 201
+    expect arrive(team.foreman, "Quay", "201 202").status() == 201
+    list = team.crew.get("/trains")
+    expect statuses_in(list)[1] == "no_plan"
+      and list.json_at("trains.1.problems") == not_planned_yet
+    expect refusal_in(depart(team.foreman, "T3")) == "409 not_ready"
+    expect team.crew.get("{address}/moves/2").json_at("moved_wagons") == `["101","102"]`
+
+    expect report(team.crew, address, 4).status() == 200
+    expect team.dispatcher.post("/plans", "").json_at("moves") == "[]"
+    expect statuses_in(team.crew.get("/trains")) == ["ready", "ready"]
+    expect depart(team.foreman, "T3").status() == 201
+  })
+}
+
+test "a taken wagon is unknown once it has left, and may come back" with scenarios {
+  with_server(() => {
+    team = start_day(day_trains + `,{"name":"T4","track":"Inbound","wagons":["102"]}`)
+    _ = team.get_under_way()
+    expect team.crew.get("/trains").json_at("trains.3.problems")
+      == `[{"kind":"wagon_taken","wagon":"102","taken_by":"T1"}]`
+    expect depart(team.foreman, "T1").status() == 201
+    expect team.crew.get("/trains").json_at("trains.2.problems")
+      == `[{"kind":"unknown_wagon","wagon":"102"}]`
+    expect arrive(team.foreman, "Inbound", "102").status() == 201
+    expect team.crew.get("/trains").json_at("trains.2.problems") == not_planned_yet
+  })
+}
+
+test "traffic needs no plan, and a yard that was read before it can't undo it" with scenarios {
+  with_server(() => {
+    Team { foreman, .. } = start_day(
+      `{"name":"T5","track":"Inbound","wagons":["900"]},`
+        + `{"name":"T6","track":"Spur","wagons":["201"]}`
+    )
+    expect depart(foreman, "T5").int_at("revision") == 2
+    earlier = foreman.get("/yard").body
+    expect arrive(foreman, "Spur", "201").int_at("revision") == 3
+    expect statuses_in(foreman.get("/trains")) == ["ready"]
+
+    entries = foreman.get("/register")
+    expect refusal_in(foreman.put("/yard", earlier)) == "409 yard_changed"
+    expect foreman.put("/yard", foreman.get("/yard").body).status() == 200
+    expect entries.int_at("entries.size") == 2 and foreman.get("/register").body == entries.body
   })
 }
 
@@ -598,6 +755,7 @@ fn set_up_people(name: Str) -> Customer {
   _ = propose(dispatcher)
   Team { dispatcher, foreman, crew }.work()
   _ = depart(foreman, "ba")
+  _ = arrive(dispatcher, "1", "x")
   _ = crew.get("/register")
 
   address = propose(dispatcher)

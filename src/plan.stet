@@ -136,9 +136,9 @@ pub fn Plan.layout_after(self, done: Size) -> Layout {
   var layout = @planned_yard(done).layout()
   for event in @traffic {
     if event.after_move > done { continue }
-    edit wagons = layout.tracks[event.track].wagons
     match event.change {
-      :departure(_, _) => wagons.clear()
+      :arrival(wagons) => layout.tracks[event.track].receive(wagons)
+      :departure(_, _) => layout.tracks[event.track].wagons.clear()
     }
   }
 
@@ -242,6 +242,24 @@ pub fn Plan.depart(edit self, train_at: Size, done: Size) {
 
   track = @start.find_track(train.track) else panic("a planned train has a track")
   @traffic.push(Event { after_move: done, track, change: :departure(train.name, train_at) })
+}
+
+// Takes in wagons that arrive after move `done`.
+pub fn Plan.arrive(edit self, track: Size, wagons: List<Name>, done: Size) {
+  proved require is_out_of_the_way(
+    Event { after_move: done, track, change: :arrival(wagons) },
+    @start,
+    @trains,
+    @moves,
+    @problems,
+  )
+
+  arrived = Set.of(wagons)
+  @problems = @problems.map(problems => {
+    still_reported(problems, problems.filter(problem => not problem.is_solved_by(arrived)))
+  })
+
+  @traffic.push(Event { after_move: done, track, change: :arrival(wagons) })
 }
 
 // A plan is saved as its draft, and is checked again when that's read.

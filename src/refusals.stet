@@ -29,6 +29,9 @@ pub fn error_for(refusal: Refusal) -> error.Error {
     :already_further => error.conflict("A later move has been reported.", code: "already_further")
     :no_such_train => error.new(404, "The list has no such train.", code: "no_such_train")
     :not_ready => error.conflict("The train isn't ready.", code: "not_ready")
+    :unknown_track => error.bad_request("The yard has no such track.", code: "unknown_track")
+    :track_in_use =>
+      error.conflict("A ready train or the crew has that track.", code: "track_in_use")
   }
 }
 

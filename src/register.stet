@@ -16,6 +16,11 @@ pub data Entry is Json {
   train: Name? = none,
 }
 
+pub fn arrive(edit shift: Shift, track: Name, wagons: TrainWagons, time: Moment) -> Entry {
+  shift.arrive(track, wagons)
+  Entry { revision: shift.revision, time, kind: :arrival, track, wagons }
+}
+
 pub fn depart(edit shift: Shift, name: Str, time: Moment) -> Entry {
   train = shift.depart(name)
   Entry {
@@ -31,6 +36,10 @@ pub fn depart(edit shift: Shift, name: Str, time: Moment) -> Entry {
 // Whether doing just what this entry says turns `before` into `after`.
 pub fn Entry.accounts_for(self, before: Shift, after: Shift) -> Bool {
   var shift = copy before
-  entry = depart(edit shift, @train else return false, @time) catch _ { return false }
+  entry = match @train {
+    some(train) => depart(edit shift, train, @time) catch _ { return false }
+    none => arrive(edit shift, @track, @wagons, @time) catch _ { return false }
+  }
+
   entry == self and shift == after
 }

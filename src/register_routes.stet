@@ -4,14 +4,34 @@ import server/http { Created, Reply, Request, Response, SignedIn }
 import server/verbs { Verbs }
 import ./refusals
 import ./register { Entry }
+import ./shift { Refusal }
 import ./state { database }
-import ./yard { Name }
+import ./trains { TrainWagons }
+import ./yard { BadLayout, Name }
 
 const max_entries_shown = 500
 
 pub fn add_routes(edit router: http.Router<Text>) {
+  router.write("POST /arrivals", arrive)
   router.write("POST /departures", depart)
   router.read("GET /register", show)
+}
+
+data Arrival is Json { track: Name, wagons: TrainWagons }
+
+fn arrive(caller: SignedIn<Text>, request: Request, body: Arrival) -> Response {
+  database.write(request, caller, (state, tx) => {
+    state.permit(tx.user_id, :record_traffic)
+    entry = register.arrive(edit state.shift, body.track, body.wagons, tx.now) catch e {
+      match e {
+        Refusal(refusal) => fail refusals.error_for(refusal)
+        BadLayout(fault) => return refusals.bad_layout(fault)
+      }
+    }
+
+    state.register.insert(entry.revision, entry)
+    Created(entry).respond()
+  })
 }
 
 data Departure is Json { train: Name }

@@ -1,9 +1,9 @@
 // The day's work at the yard, as one value. Its methods are the only ways to change it.
 import server/store
-import ./plan { Plan, stands_once_left_alone }
+import ./plan { Plan, is_used_after }
 import ./planner/planner
 import ./trains { Problem, Train, check_trains, max_trains, standing_trains_are_apart }
-import ./yard { Yard, are_distinct, first_repeat, replayed }
+import ./yard { BadLayout, Name, Yard, are_distinct, first_repeat, replayed }
 
 // The crew is at work while a plan is `accepted`. Its report ends that, as `stopped` or
 // `completed`.
@@ -21,7 +21,8 @@ pub fn Work.continues(self, earlier: Work) -> Bool {
 }
 
 // `revision` goes up each time that the yard is recorded or changes. `work` is the latest plan,
-// which is dropped when the yard or the trains that it was made for are replaced.
+// which is dropped when the yard or the trains that it was made for are replaced, or when wagons
+// arrive in the way of its moves.
 pub type Shift {
   pub readonly yard: Yard = Yard.empty(),
   pub readonly revision: Int = 0,
@@ -57,7 +58,7 @@ pub type Shift {
     }
   }
 
-  claim every method except [depart] {
+  claim every method except [arrive, depart] {
     if (old @work) is some(was) and was.stage is :accepted { @work?.plan == some(was.plan) }
   }
 
@@ -69,8 +70,9 @@ pub type Shift {
     }
   }
 
-  // Until then, a train that has a plan keeps one too, wherever the crew stops.
-  claim every method except [record_yard, list_trains, depart] {
+  // Until then, a train that has a plan keeps one too, wherever the crew stops. `arrive` and
+  // `depart` say which plans they keep.
+  claim every method except [record_yard, list_trains, arrive, depart] {
     if (old @work) is some(was) {
       @work is some(work) and every at, problems in was.plan.problems {
         if problems.is_empty() { work.plan.problems.get(at)?.size == 0 }
@@ -96,6 +98,8 @@ pub type Refusal =
   | already_further
   | no_such_train
   | not_ready
+  | unknown_track
+  | track_in_use
 
 // While it is, the wagons may not be where the yard says.
 pub fn Shift.is_crew_at_work(self) -> Bool {
@@ -293,6 +297,33 @@ pub fn Shift.depart(edit self, name: Str) -> Train {
   @yard.clear(track)
   @revision += 1
   @trains.remove(at)
+}
+
+// Puts new wagons at a track's open end. That drops a plan whose remaining moves use the track.
+pub fn Shift.arrive(edit self, track_name: Str, wagons: List<Name>) {
+  track = @yard.find_track(track_name) else fail Refusal.unknown_track
+  if @yard.first_listed_twice(wagons) is some(wagon) { fail BadLayout.wagon_listed_twice(wagon) }
+  is_in_the_way = @has_move_left_on(track)
+  if @has_ready_train_on(track_name) or (is_in_the_way and @is_crew_at_work()) {
+    fail Refusal.track_in_use
+  }
+
+  @yard = @yard.with_arrival(track, wagons)
+  @revision += 1
+  if is_in_the_way { @work = none }
+  if edit @work is some(work) { work.plan.arrive(track, wagons, work.done) }
+}
+
+fn Shift.has_move_left_on(self, track: Size) -> Bool {
+  @work is some(work) and is_used_after(work.done, track, work.plan.moves)
+}
+
+fn Shift.has_ready_train_on(self, track_name: Str) -> Bool {
+  for at, standing in @standings() {
+    if standing.status is :ready and @trains[at].track == track_name { return true }
+  }
+
+  false
 }
 
 pub fn Shift.work_named(self, id: Str) -> read Work {

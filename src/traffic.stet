@@ -2,7 +2,7 @@
 import ./yard { Name, Position }
 
 // `place` is where the train was in the list when it left.
-pub type Change = departure(train: Name, place: Size)
+pub type Change = arrival(List<Name>) | departure(train: Name, place: Size)
 
 // `after_move` is the last move that had been reported. `track` is a position, as in a move.
 pub data Event { after_move: Size, track: Size, change: Change }
@@ -13,6 +13,7 @@ pub spec fn with_traffic(planned: Position, traffic: [Event], done: Int) -> Posi
   before = with_traffic(planned, traffic[..traffic.size - 1], done)
   if last.after_move > done { return before }
   match last.change {
+    :arrival(wagons) => yard.arrived(before, last.track, wagons)
     :departure(_, _) => yard.cleared(before, last.track)
   }
 }

@@ -82,6 +82,10 @@ pub fn Problem.after_departure(self, train: Name) -> Problem? {
   }
 }
 
+pub fn Problem.is_solved_by(self, arrived: Set<Name>) -> Bool {
+  @kind is :unknown_wagon and @wagon is some(wagon) and arrived.has(wagon)
+}
+
 // Returns the problems to report in place of `before`, if only `left` remain. A train that was left
 // out always has one, since no moves assemble it.
 pub fn still_reported(before: [Problem], take left: List<Problem>) -> List<Problem> {

@@ -266,6 +266,39 @@ pub fn Yard.just_moved(self, move: Move) -> [Name] {
   }
 }
 
+// Returns the first of these wagons that's repeated, or is in the yard already.
+pub fn Yard.first_listed_twice(self, wagons: [Name]) -> Text? {
+  first_repeat(all_wagons(@locomotive, @tracks) + wagons)
+}
+
+pub spec fn arrived(before: Position, track: Size, wagons: [Name]) -> Position {
+  if track >= before.tracks.size { return before }
+  Position { ..before, tracks: before.tracks.with_item_at(track, wagons + before.tracks[track]) }
+}
+
+// Returns the yard with these wagons at a track's open end, or fails as `Yard.new` does.
+pub fn Yard.with_arrival(self, track: Size, wagons: [Name]) -> Yard {
+  require track < @tracks.size
+  claim if succeeds {
+    result.position() == arrived(@position(), track, wagons) and result.has_tracks_of(self)
+  }
+
+  claim if succeeds {
+    every wagon: Name {
+      result.places_of(wagon) == @places_of(wagon) + wagons.count_of(wagon)
+    }
+  }
+
+  var layout = @layout()
+  layout.tracks[track].receive(wagons)
+  Yard.new(layout)
+}
+
+pub fn Track.receive(edit self, wagons: [Name]) {
+  behind = replace(edit @wagons, wagons)
+  @wagons.append(behind)
+}
+
 pub spec fn cleared(before: Position, track: Size) -> Position {
   if track >= before.tracks.size { return before }
   Position { ..before, tracks: before.tracks.with_item_at(track, []) }
@@ -284,7 +317,9 @@ pub fn Yard.clear(edit self, track: Size) {
 
 pub fn Yard.find_track(self, name: Str) -> Size? { @tracks.find_where(track => track.name == name) }
 
-pub fn Yard.layout(self) -> Layout { Layout { locomotive: @locomotive, tracks: @tracks } }
+pub fn Yard.layout(self) -> Layout {
+  Layout { locomotive: copy @locomotive, tracks: copy @tracks }
+}
 
 // A yard is saved as its layout, and is checked again when that's read.
 pub Yard is StandIn {
