@@ -588,8 +588,58 @@ test "traffic needs no plan, and a yard that was read before it can't undo it" w
   })
 }
 
+test "traffic that crosses a report, and itself, is recorded once" with scenarios {
+  with_server(() => {
+    team = start_day()
+    (address, people) = (team.get_under_way(), [team.dispatcher, team.foreman])
+    statuses = simulate(only: [], () => tasks.map_index(5, i => match i {
+      0 | 1 => depart(people[i], "T1").status()
+      2 | 3 => arrive(people[i - 2], "Inbound", "201").status()
+      else => report(team.crew, address, 4).status()
+    }))
+
+    expect statuses.sorted() == [200, 201, 201, 400, 404]
+    yard = team.crew.get("/yard")
+    expect picture_in(yard) == ": ||103104|201900" and yard.int_at("revision") == 5
+    expect team.crew.get("/register").int_at("entries.size") == 2
+  })
+}
+
+test "of an acceptance and an arrival in its way, only one is taken" with scenarios {
+  with_server(() => {
+    team = start_day()
+    address = team.make_plan()
+    statuses = simulate(only: [], () => tasks.map_index(2, i => match i {
+      0 => team.foreman.post("{address}/accept", "").status()
+      else => arrive(team.dispatcher, "North", "301").status()
+    }))
+
+    expect statuses == [200, 409] or statuses == [404, 201]
+  })
+}
+
+test "whatever fails, traffic is saved with its entry or not at all" with scenarios {
+  set_time_limit(120s)
+  with_server(() => {
+    team = start_day()
+    _ = team.get_under_way()
+    is_arrival = each(false, true)
+    reply = simulate(() => if is_arrival {
+      arrive(team.foreman, "Inbound", "201")
+    } else {
+      depart(team.foreman, "T1")
+    })
+
+    changed = if is_arrival { ": 103104|101102||201900" } else { ": 103104|||900" }
+    saved = (team.crew.get("/register").int_at("entries.size"), picture_in(team.crew.get("/yard")))
+    expect saved == (1, changed)
+      or (saved == (0, ": 103104|101102||900") and reply.end is not :status(201))
+  })
+}
+
 data ShownMove { direction: Text, track: Text, count: Int }
-data ShownPlan is Json { id: Text, moves: List<ShownMove> }
+data ShownTrain { name: Text }
+data ShownPlan is Json { id: Text, moves: List<ShownMove>, planned: List<ShownTrain> }
 
 // The yard as a crew sees it, which knows nothing of a plan but the moves that it was shown. Each
 // wagon is a letter, the locomotive moves 3, and each track holds 4.
@@ -620,10 +670,24 @@ fn Ground.shunt(edit self, move: ShownMove) -> Text {
 }
 
 type Few = Int where 0 <= it <= 3
+type TrackAt = Int where 0 <= it <= 2
 
-// A report is for this many moves past the last. `finish` reports them all.
-type Step = record(Bool) | plan | accept | report(Few, Bool) | finish | crash
-type Steps = List<Step> where it.size <= 12
+// A report is for this many moves past the last. `finish` reports them all. An arrival has a track
+// and a choice of wagon, and a departure has its train's track.
+type Step =
+  | record(Bool)
+  | plan
+  | accept
+  | report(Few, Bool)
+  | finish
+  | crash
+  | arrive(TrackAt, Few)
+  | depart(TrackAt)
+
+type Steps = List<Step> where it.size <= 16
+
+// The train that's wanted on each track.
+const wanted: List<Text> = ["x", "da", "bc"]
 
 // `stage` is "" while there's no plan.
 data Model {
@@ -632,6 +696,8 @@ data Model {
   shown: ShownPlan,
   stage: Text = "accepted",
   done: Int = 0,
+  listed: List<TrackAt> = [2, 0, 1],
+  entries: List<Text> = [],
 }
 
 fn Model.address(self) -> Text { "/plans/{@shown.id}" }
@@ -699,10 +765,55 @@ fn Model.report(edit self, by: TestClient, last_move: Int, still_working: Bool) 
   }
 }
 
-// The status of a train that can be assembled.
-fn Model.status(self, track: Int, letters: Str) -> Text {
-  is_left_alone = @stage == "" or @shown.moves[@done..].all(move => move.track != "{track}")
-  if is_left_alone and @ground.tracks[track] == letters { "ready" } else { "waiting" }
+fn Model.is_left_alone(self, track: TrackAt) -> Bool {
+  @stage == "" or @shown.moves[@done..].all(move => move.track != "{track}")
+}
+
+// The status of the train that's wanted on a track, or "" if it has left.
+fn Model.status(self, track: TrackAt) -> Text {
+  if not @listed.has(track) { return "" }
+  is_possible = if @stage == "" or @entries.is_empty() {
+    wagons(wanted[track]).all(wagon => @ground.picture().contains(wagon))
+  } else {
+    @shown.planned.any(train => train.name == wanted[track])
+  }
+
+  if not is_possible { return "no_plan" }
+  if @is_left_alone(track) and @ground.tracks[track] == wanted[track] { "ready" } else { "waiting" }
+}
+
+fn Model.arrive(edit self, by: TestClient, track: TrackAt, wagon: Str) {
+  reply = arrive(by, "{track}", wagon)
+  if @ground.picture().contains(wagon) {
+    expect refusal_in(reply) == "400 wagon_listed_twice"
+  } else if @status(track) == "ready" or (@stage == "accepted" and not @is_left_alone(track)) {
+    expect refusal_in(reply) == "409 track_in_use"
+  } else if @ground.tracks[track].size == 4 {
+    expect refusal_in(reply) == "400 track_overfull"
+  } else {
+    if not @is_left_alone(track) { @stage = "" }
+    @ground.tracks[track] = wagon + @ground.tracks[track]
+    @register(reply)
+  }
+}
+
+fn Model.depart(edit self, by: TestClient, track: TrackAt) {
+  reply = depart(by, wanted[track])
+  match @status(track) {
+    "" => expect refusal_in(reply) == "404 no_such_train"
+    "ready" => {
+      @ground.tracks[track] = ""
+      @listed.retain(other => other != track)
+      @register(reply)
+    }
+    else => expect refusal_in(reply) == "409 not_ready"
+  }
+}
+
+fn Model.register(edit self, reply: Reply) {
+  @revision += 1
+  expect reply.status() == 201 and reply.int_at("revision") == @revision
+  @entries.push(reply.body)
 }
 
 test "the server agrees with a crew that makes the moves it's shown" (steps: Steps) with scenarios {
@@ -723,6 +834,8 @@ test "the server agrees with a crew that makes the moves it's shown" (steps: Ste
         :accept => model.accept(foreman)
         :report(more, still_working) => model.report(crew, model.done + more, still_working)
         :finish => model.report(crew, model.shown.moves.size, false)
+        :arrive(track, wagon) => model.arrive(dispatcher, track, "xybc"[wagon..wagon + 1])
+        :depart(track) => model.depart(foreman, track)
         :crash => {
           kill()
           start([])
@@ -733,8 +846,9 @@ test "the server agrees with a crew that makes the moves it's shown" (steps: Ste
       expect picture_in(yard) == model.ground.picture()
         and yard.int_at("revision") == model.revision
       statuses = statuses_in(crew.get("/trains"))
-      expect statuses == [model.status(2, "bc"), "no_plan", model.status(1, "da")]
-      if model.stage == "completed" { expect statuses == ["ready", "no_plan", "ready"] }
+      expect statuses == model.listed.map(track => model.status(track))
+      if model.stage == "completed" { expect not statuses.has("waiting") }
+      expect crew.get("/register").json_at("entries") == "[{model.entries.join(",")}]"
 
       latest = crew.get("/plans/latest")
       if model.stage == "" {
