@@ -24,7 +24,7 @@ fn add_routes(edit router: http.Router<Text>) {
   router.with(http.Options { max_body: 2_000_000 }, group => {
     yard_routes.add_routes(edit group)
     train_routes.add_routes(edit group)
-    register_routes.add_routes(edit group)
+    group.with(http.Options { cpu: 30s }, slow => register_routes.add_routes(edit slow))
   })
 
   router.with(http.Options { cpu: 30s }, group => plan_routes.add_routes(edit group))

@@ -95,15 +95,31 @@ pub fn Plan.new(take draft: Draft) -> Plan {
     }
   }
 
+  last_moves = last_move_on_each_track(start.tracks.size, moves)
   for event in traffic {
     track = start.tracks.get(event.track) else fail BadDraft.traffic_in_the_way
-    if is_used_after(event.after_move, event.track, moves) { fail BadDraft.traffic_in_the_way }
+    if event.after_move < last_moves[event.track] { fail BadDraft.traffic_in_the_way }
     for at, train in trains {
       if train.track == track.name and problems[at].is_empty() { fail BadDraft.traffic_in_the_way }
     }
   }
 
   Plan { start, trains, moves, problems, traffic }
+}
+
+// Returns the number of each track's last move, or 0. Searching the moves for each event instead
+// would slow the server's start, which checks many saved copies of the plan.
+fn last_move_on_each_track(track_count: Size, moves: [Move]) -> List<Size> {
+  claim result.size == track_count
+  claim every track, last in result {
+    last <= moves.size
+      and (last == 0 or moves[last - 1].track == track)
+      and every at in last..moves.size { moves[at].track != track }
+  }
+
+  var last_moves = List.filled(track_count, Size(0))
+  for at, move in moves { last_moves[move.track] = at + 1 }
+  last_moves
 }
 
 // Whether a move after the first `done` is on this track.

@@ -24,6 +24,8 @@ test "a yard has at most 200 tracks and 10,000 wagons" {
   }
 
   expect Yard.new(layout).tracks.size == 200
+  expect Yard.new(layout).with_arrival(0, ["one more"]) fails :too_many_wagons
+  expect Yard.new(layout).with_arrival(0, ["two", "more"]) fails :track_overfull("0")
   layout.tracks[0].wagons.push("one more")
   expect Yard.new(layout) fails :too_many_wagons
   layout.tracks.push(Track { name: "one more", capacity: 1 })

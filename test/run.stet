@@ -21,6 +21,10 @@ data Plan is Json { id: Text, moves: List<Move> }
 data Report is Json { last_completed_move: Int }
 data Standing { status: Text }
 data Standings is Json { trains: List<Standing> }
+data Arrival is Json { track: Text, wagons: List<Text> }
+data Departure is Json { train: Text }
+data Entry { revision: Int }
+data Register is Json { entries: List<Entry> }
 
 const password = "a long password"
 
@@ -92,6 +96,45 @@ fn work_on_plan(foreman: web.Client, percent: Int) {
   send(foreman, "POST", "/plans/{plan.id}/report", json.encode(Report { last_completed_move }))
 }
 
+// Each train leaves, and its wagons come back in two lots.
+fn leave_and_return(foreman: web.Client, trains: [Train]) {
+  before = foreman.get_json<Yard>("/yard")
+  for train in trains {
+    send(foreman, "POST", "/departures", json.encode(Departure { train: train.name }))
+    for wagons in [train.wagons[25..], train.wagons[..25]] {
+      send(foreman, "POST", "/arrivals", json.encode(Arrival { track: train.track, wagons }))
+    }
+  }
+
+  if foreman.get_json<Yard>("/yard").tracks != before.tracks { panic("a wagon is out of place") }
+}
+
+fn overfill_register(foreman: web.Client) {
+  revision = foreman.get_json<Yard>("/yard").revision
+  for at in 0..500 {
+    send(foreman, "POST", "/arrivals", json.encode(Arrival { track: "Long", wagons: ["{at}"] }))
+  }
+
+  shown = foreman.get_json<Register>("/register").entries.map(entry => entry.revision)
+  if shown != List.filled_by(500, at => revision + 1 + at) {
+    panic("the register doesn't show the latest 500, oldest first")
+  }
+}
+
+// The longest train comes and goes, with numbers that take six times their size in JSON.
+fn pass_longest_train(dispatcher: web.Client) {
+  send(dispatcher, "PUT", "/yard", json.encode(Yard {
+    ..dispatcher.get_json<Yard>("/yard"),
+    tracks: [Track { name: "Long", capacity: 500, wagons: [] }],
+  }))
+
+  wagons = List.filled_by(500, at => "{Char(u8(1))}".repeat(29) + at.zero_pad(3))
+  train = Train { name: "T1", track: "Long", wagons }
+  send(dispatcher, "PUT", "/trains", json.encode(Trains { trains: [train] }))
+  send(dispatcher, "POST", "/arrivals", json.encode(Arrival { track: "Long", wagons }))
+  send(dispatcher, "POST", "/departures", json.encode(Departure { train: "T1" }))
+}
+
 fn main() {
   var server = start()
   for job in ["dispatcher", "foreman"] {
@@ -115,6 +158,10 @@ fn main() {
   if assembled != wanted.trains.map(train => train.wagons) { panic("a train isn't on its track") }
   ready = foreman.get_json<Standings>("/trains").trains.count(train => train.status == "ready")
   if ready != 200 { panic("only {ready} trains are ready") }
+
+  leave_and_return(foreman, wanted.trains[..5])
+  pass_longest_train(log_in("dispatcher"))
+  overfill_register(foreman)
 
   // On Windows, :term is a kill.
   stopped = exec.stop(server, :term, 10s)
