@@ -1,8 +1,8 @@
 // A checked plan. Whatever the planner proposes becomes a Plan only by being replayed here, so
 // nothing that's shown or accepted rests on the planner's being right.
-import ./traffic { Event, with_traffic }
-import ./trains { Problem, Train, stands_at, still_reported }
-import ./yard { Layout, Move, Name, Position, Yard, replayed }
+import ./traffic { Event, Traffic, had_a_place, have_places, move_passes_traffic, with_traffic }
+import ./trains { Problem, Train, TrainWagons, stands_at, still_reported }
+import ./yard { Layout, Move, Name, Position, Yard, arrived, carried, cleared, replayed }
 
 // What the planner proposes. It has a list of problems for each train, which is empty if the moves
 // assemble that train. Only a saved plan's draft has `traffic`.
@@ -11,7 +11,7 @@ pub data Draft {
   trains: List<Train>,
   moves: List<Move>,
   problems: List<List<Problem>>,
-  traffic: List<Event> = [],
+  traffic: Traffic = [],
 }
 
 pub type BadDraft =
@@ -20,6 +20,7 @@ pub type BadDraft =
   | train_not_assembled
   | copy_planned
   | traffic_in_the_way
+  | no_such_place
 
 // `start` and `moves` never change. Each arrival or departure is added to `traffic`, and brings
 // `trains` and `problems` up to date.
@@ -28,7 +29,7 @@ pub type Plan {
   pub readonly trains: List<Train>,
   pub readonly moves: List<Move>,
   pub readonly problems: List<List<Problem>>,
-  pub readonly traffic: List<Event>,
+  pub readonly traffic: Traffic,
 }
   claim @problems.size == @trains.size
   claim every move in @moves { move.track < @start.tracks.size }
@@ -41,6 +42,7 @@ pub type Plan {
 
   claim reports_copies(@trains, @problems)
   claim every event in @traffic { is_out_of_the_way(event, @start, @trains, @moves, @problems) }
+  claim every at in 0..@traffic.size { had_a_place(@traffic, at, @trains.size) }
   claim every method { @start == old @start and @moves == old @moves }
 
 // The event is on a track that no later move uses, and that no planned train needs.
@@ -68,6 +70,7 @@ spec fn Draft.is_right(self) -> Bool {
   end = replayed(@start.position(), @moves)
   @start.allows_all(@moves)
     and reports_copies(@trains, @problems)
+    and (every at in 0..@traffic.size { had_a_place(@traffic, at, @trains.size) })
     and (every event in @traffic { is_out_of_the_way(event, @start, @trains, @moves, @problems) })
     and every at, train in @trains {
       not @problems[at].is_empty() or stands_at(train, @start, end)
@@ -104,6 +107,7 @@ pub fn Plan.new(take draft: Draft) -> Plan {
     }
   }
 
+  if not have_places(traffic, trains.size) { fail BadDraft.no_such_place }
   Plan { start, trains, moves, problems, traffic }
 }
 
@@ -147,10 +151,17 @@ pub spec fn Plan.position_after(self, done: Size) -> Position {
 // reported. The moves can all be made first, since none comes back to a track that has had traffic.
 pub fn Plan.layout_after(self, done: Size) -> Layout {
   require done <= @moves.size
+  claim never panics
   claim result.shows(@start, @position_after(done))
 
   var layout = @planned_yard(done).layout()
-  for event in @traffic {
+  for at, event in @traffic {
+    invariant every track in layout.tracks { track.wagons.size <= 500 * (at + 1) }
+    invariant layout.shows(
+      @start,
+      with_traffic(replayed(@start.position(), @moves[..done]), @traffic[..at], done),
+    )
+
     if event.after_move > done { continue }
     match event.change {
       :arrival(wagons) => layout.tracks[event.track].receive(wagons)
@@ -159,6 +170,27 @@ pub fn Plan.layout_after(self, done: Size) -> Layout {
   }
 
   layout
+}
+
+// Whatever has arrived or left, the moves that come after it are legal, and take the same wagons as
+// they would have without it.
+pub proof fn later_moves_are_undisturbed(plan: Plan, done: Size, last: Size) {
+  require done <= last <= plan.moves.size
+  require every event in plan.traffic { event.after_move <= done }
+  claim replayed(plan.position_after(done), plan.moves[done..last]) == plan.position_after(last)
+  claim if plan.moves.get(last) is some(next) {
+    plan.start.allows(plan.position_after(last), next)
+      and carried(plan.position_after(last), next)
+        == carried(replayed(plan.start.position(), plan.moves[..last]), next)
+  }
+
+  decreases last
+
+  if done < last {
+    later_moves_are_undisturbed(plan, done, last - 1)
+    planned = replayed(plan.start.position(), plan.moves[..last - 1])
+    move_passes_traffic(planned, plan.traffic, last - 1, plan.moves[last - 1])
+  }
 }
 
 // Returns how many moves have to be made before a train is ready, or none if it has no plan.
@@ -213,42 +245,80 @@ pub proof fn stands_once_left_alone(plan: Plan, train_at: Size, done: Size) {
   if done < plan.moves.size { stands_once_left_alone(plan, train_at, done + 1) }
 }
 
+// The event is the departure of this train, which was ready and hadn't left at move `done`.
+spec fn Plan.was_ready(self, event: Event, name: Name, done: Size) -> Bool {
+  event.change is :departure(train, _)
+    and train == name
+    and done < event.after_move
+    and not is_used_after(done, event.track, @moves)
+}
+
 // The train is ready after move `done`, or was until it left after a later one.
 pub spec fn Plan.shows_ready(self, name: Name, done: Size) -> Bool {
   (any at, train in @trains {
     train.name == name and @problems[at].is_empty() and @leaves_alone(train, done)
-  })
-    or any event in @traffic {
-      event.change is :departure(train, _)
-        and train == name
-        and done < event.after_move
-        and not is_used_after(done, event.track, @moves)
-    }
+  }) or any event in @traffic { @was_ready(event, name, done) }
 }
 
 // Returns the trains that are ready in `layout_after(done)`, in the list's order.
 pub fn Plan.ready_trains(self, done: Size) -> List<Name> {
+  claim never panics
   claim every name: Name { result.has(name) == @shows_ready(name, done) }
 
-  var places = List<Name?>()
-  for at, train in @trains {
-    places.push(if @is_ready(at, done) { train.name } else { none })
-  }
+  var places = List.filled_by(@trains.size, at => if @is_ready(at, done) {
+    some(@trains[at].name)
+  } else {
+    none
+  })
 
   // Undoing the departures, the latest first, puts each train back in its place.
-  for _, event in reverse @traffic {
+  spec listed = places
+  prove every name: Name {
+    listed.has(some(name)) == any at, train in @trains {
+      train.name == name and @problems[at].is_empty() and @leaves_alone(train, done)
+    }
+  }
+
+  for at, event in reverse @traffic {
+    invariant places.size
+      == @trains.size + @traffic[at..].count(later => later.change is :departure(_, _))
+    invariant every name: Name {
+      places.has(some(name))
+        == (listed.has(some(name))
+          or any later in at..@traffic.size { @was_ready(@traffic[later], name, done) })
+    }
+
+    prove had_a_place(@traffic, at, @trains.size)
     if event.change is :departure(train, place) {
       was_ready = done < event.after_move and not is_used_after(done, event.track, @moves)
       places.insert(place, if was_ready { train } else { none })
     }
   }
 
-  places.filter_map(name => name)
+  names = places.filter_map(name => name)
+  prove every name: Name { names.has(name) == places.has(some(name)) }
+  names
 }
 
 // Takes out a train that leaves after move `done`.
 pub fn Plan.depart(edit self, train_at: Size, done: Size) {
   require train_at < @trains.size, @is_ready(train_at, done)
+  claim @trains == (old @trains).without(train_at)
+  claim every event in @traffic { event.after_move == done or (old @traffic).has(event) }
+  claim every at, problems in (old @problems).without(train_at) {
+    @problems[at].is_empty() == problems.is_empty()
+  }
+
+  claim @start.find_track((old @trains)[train_at].track) is some(track) and every number: Size {
+    was = (old self).position_after(number)
+    @position_after(number) == if number < done { was } else { cleared(was, track) }
+  }
+
+  claim every number in 0..done {
+    every name: Name {
+      @shows_ready(name, number) == (old self).shows_ready(name, number)
+    }
+  }
 
   train = @trains.remove(train_at)
   _ = @problems.remove(train_at)
@@ -261,7 +331,7 @@ pub fn Plan.depart(edit self, train_at: Size, done: Size) {
 }
 
 // Takes in wagons that arrive after move `done`.
-pub fn Plan.arrive(edit self, track: Size, wagons: List<Name>, done: Size) {
+pub fn Plan.arrive(edit self, track: Size, wagons: TrainWagons, done: Size) {
   proved require is_out_of_the_way(
     Event { after_move: done, track, change: :arrival(wagons) },
     @start,
@@ -269,10 +339,22 @@ pub fn Plan.arrive(edit self, track: Size, wagons: List<Name>, done: Size) {
     @moves,
     @problems,
   )
+  claim @trains == old @trains
+  claim every at, problems in old @problems { @problems[at].is_empty() == problems.is_empty() }
+  claim every number: Size {
+    was = (old self).position_after(number)
+    @position_after(number) == if number < done { was } else { arrived(was, track, wagons) }
+  }
 
-  arrived = Set.of(wagons)
+  claim every number: Size {
+    every name: Name {
+      @shows_ready(name, number) == (old self).shows_ready(name, number)
+    }
+  }
+
+  present = Set.of(wagons)
   @problems = @problems.map(problems => {
-    still_reported(problems, problems.filter(problem => not problem.is_solved_by(arrived)))
+    still_reported(problems, problems.filter(problem => not problem.is_solved_by(present)))
   })
 
   @traffic.push(Event { after_move: done, track, change: :arrival(wagons) })

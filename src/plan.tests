@@ -73,3 +73,8 @@ test "a saved plan isn't read if its traffic is in the way of a move or a train"
   event = Event { after_move: 2, track: each(0, 3, 4), change: :departure("z", 0) }
   expect Plan.new(Draft { ..draft(), traffic: [event] }) fails :traffic_in_the_way
 }
+
+test "a saved plan isn't read if a train left from a place that the list didn't have" {
+  event = Event { after_move: 3, track: 0, change: :departure("z", 5) }
+  expect Plan.new(Draft { ..draft(), traffic: [event] }) fails :no_such_place
+}

@@ -184,8 +184,7 @@ fn inspect(plan: Plan, number: Size) -> Inspection {
 // Whichever move the crew reported, the yard and its ready trains are those that the foreman saw
 // on inspecting that move.
 pub proof fn report_commits_what_was_inspected(shift: Shift) {
-  claim if shift.work is some(work) {
-    seen = inspect(work.plan, work.done)
+  claim if shift.work is some(work) and inspect(work.plan, work.done) returns seen {
     seen.locomotive == shift.yard.locomotive
       and seen.tracks == shift.yard.tracks
       and every name: Name {

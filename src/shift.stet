@@ -1,9 +1,11 @@
 // The day's work at the yard, as one value. Its methods are the only ways to change it.
 import server/store
-import ./plan { Plan, is_used_after }
+import ./plan { Plan, is_used_after, later_moves_are_undisturbed }
 import ./planner/planner
-import ./trains { Problem, Train, check_trains, max_trains, standing_trains_are_apart }
-import ./yard { BadLayout, Name, Yard, are_distinct, first_repeat, replayed }
+import ./trains { Problem, Train, TrainWagons, check_trains, max_trains, standing_trains_are_apart }
+import ./yard {
+  BadLayout, Name, Yard, are_distinct, arrived, carried, cleared, first_repeat, replayed,
+}
 
 // The crew is at work while a plan is `accepted`. Its report ends that, as `stopped` or
 // `completed`.
@@ -50,6 +52,9 @@ pub type Shift {
   claim every method {
     @revision > old @revision or (@revision == old @revision and @yard == old @yard)
   }
+
+  // Nothing else adds or loses a wagon.
+  claim every method except [record_yard, arrive, depart] { @yard.is_rearranged(old @yard) }
 
   // Nothing replaces a plan, or takes back its reported moves, while the crew works on it.
   claim every method {
@@ -276,6 +281,7 @@ pub fn Shift.report(edit self, id: Str, last_move: Size, still_working: Bool) {
   if work.stage is not :accepted { fail Refusal.plan_closed }
   if last_move < work.done { fail Refusal.already_further }
 
+  proof remaining_moves_are_undisturbed(self, work, last_move)
   yard = @yard.after(work.plan.moves[work.done..last_move]) catch _ {
     panic("a kept plan's remaining moves are legal")
   }
@@ -287,8 +293,64 @@ pub fn Shift.report(edit self, id: Str, last_move: Size, still_working: Bool) {
   @yard = yard
 }
 
+// Whatever has arrived or left, a kept plan's moves up to `last` are legal in the yard as it is.
+// They take the wagons that they were planned to, and leave the yard as the plan shows it.
+pub proof fn remaining_moves_are_undisturbed(shift: Shift, work: Work, last: Size) {
+  require shift.work == some(work), work.done <= last <= work.plan.moves.size
+
+  spec plan = work.plan
+  spec reached = replayed(shift.yard.position(), plan.moves[work.done..last])
+  claim shift.yard.allows_all(plan.moves[work.done..last])
+  claim reached == plan.position_after(last)
+  claim if plan.moves.get(last) is some(next) {
+    carried(reached, next) == carried(replayed(plan.start.position(), plan.moves[..last]), next)
+  }
+
+  decreases last
+
+  prove shift.yard.position() == plan.position_after(work.done)
+  later_moves_are_undisturbed(plan, work.done, last)
+  if work.done < last {
+    remaining_moves_are_undisturbed(shift, work, last - 1)
+    later_moves_are_undisturbed(plan, work.done, last - 1)
+  }
+}
+
+// There's a plan just if `earlier` had one, and it has the same id, stage, moves and progress.
+spec fn Shift.keeps_plan_of(self, earlier: Shift) -> Bool {
+  was = earlier.work else return @work is none
+  @work is some(work) and work.continues(was) and work.stage == was.stage and work.done == was.done
+}
+
 // Takes a ready train out of the yard, the list and the plan, and returns it.
 pub fn Shift.depart(edit self, name: Str) -> Train {
+  spec listed_at = (old @trains).find_where(train => train.name == name)
+  claim succeeds == (listed_at is some(at) and (old self).standings()[at].status is :ready)
+  claim if succeeds {
+    @revision == old @revision + 1 and @keeps_plan_of(old self)
+  } else {
+    self == old self
+  }
+
+  // Just that train's wagons leave, and no others move.
+  claim if succeeds {
+    (old @yard).find_track(result.track) is some(track)
+      and @yard.position() == cleared((old @yard).position(), track)
+      and every wagon: Name {
+        @yard.places_of(wagon) == (old @yard).places_of(wagon) - result.wagons.count_of(wagon)
+      }
+  }
+
+  // The other trains stay listed, and stay ready or planned if they were.
+  claim if succeeds and listed_at is some(gone) {
+    result == (old @trains)[gone]
+      and @trains == (old @trains).without(gone)
+      and every at, was in (old self).standings().without(gone) {
+        (if was.status is :ready { @standings()[at].status is :ready })
+          and if @work is not none { @standings()[at].status == was.status }
+      }
+  }
+
   at = @trains.find_where(train => train.name == name) else fail Refusal.no_such_train
   if @standings()[at].status is not :ready { fail Refusal.not_ready }
   track = @yard.find_track(@trains[at].track) else panic("a ready train has a track")
@@ -300,7 +362,30 @@ pub fn Shift.depart(edit self, name: Str) -> Train {
 }
 
 // Puts new wagons at a track's open end. That drops a plan whose remaining moves use the track.
-pub fn Shift.arrive(edit self, track_name: Str, wagons: List<Name>) {
+pub fn Shift.arrive(edit self, track_name: Str, wagons: TrainWagons) {
+  claim succeeds
+    == ((old @yard).find_track(track_name) is some(track)
+      and (old @yard).can_take(track, wagons)
+      and not (old self).has_ready_train_on(track_name)
+      and not ((old self).is_crew_at_work() and (old self).has_move_left_on(track)))
+  claim if succeeds { @revision == old @revision + 1 } else { self == old self }
+
+  // Just these wagons come, and no others move.
+  claim if succeeds and (old @yard).find_track(track_name) is some(track) {
+    @yard.position() == arrived((old @yard).position(), track, wagons) and every wagon: Name {
+      @yard.places_of(wagon) == (old @yard).places_of(wagon) + wagons.count_of(wagon)
+    }
+  }
+
+  claim if succeeds and (old @yard).find_track(track_name) is some(track) {
+    if (old self).has_move_left_on(track) { @work is none } else { @keeps_plan_of(old self) }
+  }
+
+  // Under a plan that's kept, no train's status changes.
+  claim if @work is not none {
+    every at, was in (old self).standings() { @standings()[at].status == was.status }
+  }
+
   track = @yard.find_track(track_name) else fail Refusal.unknown_track
   if @yard.first_listed_twice(wagons) is some(wagon) { fail BadLayout.wagon_listed_twice(wagon) }
   is_in_the_way = @has_move_left_on(track)
@@ -319,6 +404,10 @@ fn Shift.has_move_left_on(self, track: Size) -> Bool {
 }
 
 fn Shift.has_ready_train_on(self, track_name: Str) -> Bool {
+  claim result == any at, train in @trains {
+    train.track == track_name and @standings()[at].status is :ready
+  }
+
   for at, standing in @standings() {
     if standing.status is :ready and @trains[at].track == track_name { return true }
   }

@@ -89,6 +89,8 @@ pub fn Problem.is_solved_by(self, arrived: Set<Name>) -> Bool {
 // Returns the problems to report in place of `before`, if only `left` remain. A train that was left
 // out always has one, since no moves assemble it.
 pub fn still_reported(before: [Problem], take left: List<Problem>) -> List<Problem> {
+  claim result.is_empty() == (before.is_empty() and (old left).is_empty())
+
   if left.is_empty() and not before.is_empty() { return [Problem { kind: :not_planned_yet }] }
   left
 }

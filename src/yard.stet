@@ -268,6 +268,8 @@ pub fn Yard.just_moved(self, move: Move) -> [Name] {
 
 // Returns the first of these wagons that's repeated, or is in the yard already.
 pub fn Yard.first_listed_twice(self, wagons: [Name]) -> Text? {
+  claim (result is none) == every wagon: Name { @places_of(wagon) + wagons.count_of(wagon) <= 1 }
+
   first_repeat(all_wagons(@locomotive, @tracks) + wagons)
 }
 
@@ -276,9 +278,41 @@ pub spec fn arrived(before: Position, track: Size, wagons: [Name]) -> Position {
   Position { ..before, tracks: before.tracks.with_item_at(track, wagons + before.tracks[track]) }
 }
 
+// The wagons are all new, and neither the track nor the yard would be over its limit.
+pub spec fn Yard.can_take(self, track_at: Size, wagons: [Name]) -> Bool {
+  track = @tracks.get(track_at) else return false
+  (every wagon: Name { @places_of(wagon) + wagons.count_of(wagon) <= 1 })
+    and track.wagons.size + wagons.size <= track.capacity
+    and @locomotive.wagons.size + @tracks.sum(each => each.wagons.size) + wagons.size <= max_wagons
+    and @tracks.size <= max_tracks
+}
+
+proof fn wagons_add_up(tracks: [Track]) {
+  spec wagons = tracks.flat_map(track => track.wagons)
+  claim wagons.size == tracks.sum(track => track.wagons.size)
+  claim every wagon: Name {
+    wagons.count_of(wagon) == tracks.sum(track => track.wagons.count_of(wagon))
+  }
+
+  if not tracks.is_empty() { wagons_add_up(tracks[..tracks.size - 1]) }
+}
+
+proof fn single_names_are_distinct(names: [Name]) {
+  claim if every name: Name { names.count_of(name) <= 1 } { are_distinct(names) }
+
+  prove every later in 0..names.size {
+    every earlier in 0..later {
+      if names[earlier] == names[later] { names.count_of(names[earlier]) >= 2 }
+    }
+  } by {
+    count_of_repeated(names, earlier, later)
+  }
+}
+
 // Returns the yard with these wagons at a track's open end, or fails as `Yard.new` does.
 pub fn Yard.with_arrival(self, track: Size, wagons: [Name]) -> Yard {
   require track < @tracks.size
+  claim succeeds == @can_take(track, wagons)
   claim if succeeds {
     result.position() == arrived(@position(), track, wagons) and result.has_tracks_of(self)
   }
@@ -291,6 +325,17 @@ pub fn Yard.with_arrival(self, track: Size, wagons: [Name]) -> Yard {
 
   var layout = @layout()
   layout.tracks[track].receive(wagons)
+  prove layout.tracks.sum(each => each.wagons.size)
+    == @tracks.sum(each => each.wagons.size) + wagons.size
+  prove every wagon: Name {
+    places_of(wagon, layout.locomotive, layout.tracks) == @places_of(wagon) + wagons.count_of(wagon)
+  }
+
+  proof wagons_add_up(layout.tracks)
+  proof single_names_are_distinct(
+    layout.locomotive.wagons + layout.tracks.flat_map(each => each.wagons)
+  )
+  prove have_distinct_names(layout.tracks)
   Yard.new(layout)
 }
 
