@@ -7,3 +7,5 @@ limits src/main.stet
   // `including` lets an operator link a subfolder to another disk, which they name in MORE_DATA.
   may edit ($DATA or data) including $MORE_DATA
   nobody may use saved_state.Tx.skip_proof
+  // Wagons come and go only with an entry for the register.
+  only src/register may use src/shift.Shift.arrive, src/shift.Shift.depart

@@ -35,6 +35,23 @@ pub fn depart(edit shift: Shift, name: Str, time: Moment) -> Entry {
 
 // Whether doing just what this entry says turns `before` into `after`.
 pub fn Entry.accounts_for(self, before: Shift, after: Shift) -> Bool {
+  // The rules and the routes share the two functions above, so this says what they have to write.
+  claim if result {
+    @revision == after.revision and every wagon: Name {
+      change = after.yard.places_of(wagon) - before.yard.places_of(wagon)
+      change == if @kind is :arrival { @wagons.count_of(wagon) } else { -@wagons.count_of(wagon) }
+    }
+  }
+
+  claim if result and @kind is :departure {
+    any at, train in before.trains {
+      @train == some(train.name)
+        and @track == train.track
+        and @wagons == train.wagons
+        and before.standings()[at].status is :ready
+    }
+  }
+
   var shift = copy before
   entry = match @train {
     some(train) => depart(edit shift, train, @time) catch _ { return false }

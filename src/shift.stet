@@ -316,10 +316,19 @@ pub proof fn remaining_moves_are_undisturbed(shift: Shift, work: Work, last: Siz
   }
 }
 
-// There's a plan just if `earlier` had one, and it has the same id, stage, moves and progress.
+// There's a plan just if `earlier` had one. It has the same id, stage, moves and progress, and
+// shows the moves before the last reported one as they were.
 spec fn Shift.keeps_plan_of(self, earlier: Shift) -> Bool {
   was = earlier.work else return @work is none
-  @work is some(work) and work.continues(was) and work.stage == was.stage and work.done == was.done
+  work = @work else return false
+  work.continues(was)
+    and work.stage == was.stage
+    and work.done == was.done
+    and every number in 0..was.done {
+      work.plan.position_after(number) == was.plan.position_after(number) and every name: Name {
+        work.plan.shows_ready(name, number) == was.plan.shows_ready(name, number)
+      }
+    }
 }
 
 // Takes a ready train out of the yard, the list and the plan, and returns it.

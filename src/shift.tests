@@ -164,3 +164,15 @@ test "a departure changes only the problems that its train caused" {
     Problem { kind: :unknown_wagon, wagon: "x" },
   ]
 }
+
+test "an arrival ends only its own wagons' being unknown" {
+  var shift = Shift.new()
+  shift.record_yard(yard_of(1, [(3, "")]), 0)
+  shift.list_trains([train(0, "xyx")])
+  shift.plan_as("p")
+  shift.arrive("0", ["x", "z"])
+  expect shift.standings()[0].problems == [
+    Problem { kind: :unknown_wagon, wagon: "y" },
+    Problem { kind: :wagon_listed_twice, wagon: "x" },
+  ]
+}

@@ -82,6 +82,11 @@ pub State is saved_state.Stored {
       return
     }
 
+    // With no entry, only recording the yard can add or lose a wagon, and that leaves no plan.
+    if not tx.skips_proof {
+      proved require shift.work is none or shift.yard.is_rearranged(before.shift.yard)
+    }
+
     yard_action: Action = if before.shift.is_crew_at_work() { :report_moves } else { :record_yard }
     is_same_yard = shift.yard == before.shift.yard and shift.revision == before.shift.revision
     may_change_yard = is_same_yard or before.allows(tx.user_id, yard_action)
