@@ -157,6 +157,8 @@ pub fn Plan.layout_after(self, done: Size) -> Layout {
   var layout = @planned_yard(done).layout()
   for at, event in @traffic {
     invariant every track in layout.tracks { track.wagons.size <= 500 * (at + 1) }
+
+    // It has all of the moves, and the events so far.
     invariant layout.shows(
       @start,
       with_traffic(replayed(@start.position(), @moves[..done]), @traffic[..at], done),
@@ -273,12 +275,6 @@ pub fn Plan.ready_trains(self, done: Size) -> List<Name> {
 
   // Undoing the departures, the latest first, puts each train back in its place.
   spec listed = places
-  prove every name: Name {
-    listed.has(some(name)) == any at, train in @trains {
-      train.name == name and @problems[at].is_empty() and @leaves_alone(train, done)
-    }
-  }
-
   for at, event in reverse @traffic {
     invariant places.size
       == @trains.size + @traffic[at..].count(later => later.change is :departure(_, _))
@@ -288,23 +284,23 @@ pub fn Plan.ready_trains(self, done: Size) -> List<Name> {
           or any later in at..@traffic.size { @was_ready(@traffic[later], name, done) })
     }
 
-    prove had_a_place(@traffic, at, @trains.size)
     if event.change is :departure(train, place) {
       was_ready = done < event.after_move and not is_used_after(done, event.track, @moves)
       places.insert(place, if was_ready { train } else { none })
     }
   }
 
-  names = places.filter_map(name => name)
-  prove every name: Name { names.has(name) == places.has(some(name)) }
-  names
+  places.filter_map(name => name)
 }
 
 // Takes out a train that leaves after move `done`.
 pub fn Plan.depart(edit self, train_at: Size, done: Size) {
   require train_at < @trains.size, @is_ready(train_at, done)
   claim @trains == (old @trains).without(train_at)
-  claim every event in @traffic { event.after_move == done or (old @traffic).has(event) }
+  claim every at, event in @traffic {
+    event.after_move == ((old @traffic).get(at)?.after_move else done)
+  }
+
   claim every at, problems in (old @problems).without(train_at) {
     @problems[at].is_empty() == problems.is_empty()
   }

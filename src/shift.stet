@@ -308,7 +308,6 @@ pub proof fn remaining_moves_are_undisturbed(shift: Shift, work: Work, last: Siz
 
   decreases last
 
-  prove shift.yard.position() == plan.position_after(work.done)
   later_moves_are_undisturbed(plan, work.done, last)
   if work.done < last {
     remaining_moves_are_undisturbed(shift, work, last - 1)

@@ -29,7 +29,6 @@ pub fn have_places(traffic: [Event], trains_left: Size) -> Bool {
 
     :departure(_, place) = event.change else continue
     listed += 1
-    prove had_a_place(traffic, at, trains_left) == (place < listed)
     if place >= listed { return false }
   }
 

@@ -299,14 +299,6 @@ proof fn wagons_add_up(tracks: [Track]) {
 
 proof fn single_names_are_distinct(names: [Name]) {
   claim if every name: Name { names.count_of(name) <= 1 } { are_distinct(names) }
-
-  prove every later in 0..names.size {
-    every earlier in 0..later {
-      if names[earlier] == names[later] { names.count_of(names[earlier]) >= 2 }
-    }
-  } by {
-    count_of_repeated(names, earlier, later)
-  }
 }
 
 // Returns the yard with these wagons at a track's open end, or fails as `Yard.new` does.
@@ -335,7 +327,6 @@ pub fn Yard.with_arrival(self, track: Size, wagons: [Name]) -> Yard {
   proof single_names_are_distinct(
     layout.locomotive.wagons + layout.tracks.flat_map(each => each.wagons)
   )
-  prove have_distinct_names(layout.tracks)
   Yard.new(layout)
 }
 
