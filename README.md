@@ -3,7 +3,8 @@
 An HTTP service for one port's yard of dead-end tracks. A dispatcher uploads the day's trains, and
 it checks their wagon numbers and plans the pulls and pushes that assemble them. A foreman inspects
 the yard after each move and accepts the plan. The crew reports its last completed move, which
-updates the yard, and the rest can be planned again. NOTES.md has the open questions and the rules.
+updates the yard, and the rest can be planned again. Trains leave and wagons arrive while the crew
+works, and each goes in a register. NOTES.md has the open questions and the rules.
 
 ## Running it
 
@@ -43,6 +44,10 @@ call $frank GET /plans/$plan/moves/2   # the yard after move 2
 call $frank POST /plans/$plan/accept
 call $chris POST /plans/$plan/report '{"last_completed_move": 2}'
 call $dora POST /plans                 # the rest, from where the crew stopped
+
+call $dora POST /arrivals '{"track": "Spur", "wagons": ["999"]}'
+call $frank POST /departures '{"train": "T1"}'  # refused until T1 is ready
+call $chris GET /register
 ```
 
 ## Routes
@@ -57,15 +62,22 @@ call $dora POST /plans                 # the rest, from where the crew stopped
 | `GET /plans/:id/moves/:number` | anyone signed in | Shows a move's wagons and the yard after it. 0 is the start |
 | `POST /plans/:id/accept` | foreman | Hands the plan to the crew |
 | `POST /plans/:id/report` | crew, foreman | Commits up to `last_completed_move`. With `"still_working": true` the plan stays open |
+| `POST /departures` | dispatcher, foreman | Takes a ready `train` out of the yard, the list and the plan |
+| `POST /arrivals` | dispatcher, foreman | Puts new `wagons` at a `track`'s open end, unless a ready train or a crew at work has it |
+| `GET /register` | anyone signed in | Shows the latest 500 arrivals and departures, oldest first |
 | `GET /people`, `POST /people`, `DELETE /people/:id` | admin | Lists, adds and removes people |
 | `POST /login`, `POST /logout`, `POST /password` | everyone | The last takes `old_password` and `new_password` |
 
 A refusal is `{"error": CODE, "message": …}`. A train's problems are `unknown_wagon`,
 `wagon_listed_twice`, `wagon_taken`, `unknown_track`, `longer_than_track`, `track_taken`,
-`no_room_for_other_wagons`, `no_moves_found` and `plan_too_long`.
+`no_room_for_other_wagons`, `no_moves_found`, `plan_too_long` and `not_planned_yet`.
 
-The limits are 200 tracks, 10,000 wagons and 200 trains, 500 wagons to a track, a train or the
-locomotive, 32 bytes to a name or a wagon's number, and 2 MB to a request.
+An arrival or a departure keeps the latest plan, and shows in it from the last reported move on. But
+with no crew at work, an arrival on a track that a remaining move uses drops the plan. A train that a
+kept plan left out stays `no_plan` until the next, with `not_planned_yet` once its problems have gone.
+
+The limits are 200 tracks, 10,000 wagons and 200 trains, 500 wagons to a track, a train, an arrival
+or the locomotive, 32 bytes to a name or a wagon's number, and 2 MB to a request.
 
 ## What's proved, and what isn't
 
@@ -89,18 +101,33 @@ locomotive, 32 bytes to a name or a wagon's number, and 2 MB to a request.
 - **Acceptance.** A plan is accepted only for the yard and the trains as they are. The crew is then
   at work, unless it has no moves, and none of the three is replaced until the crew has ended.
 - **Reports.** A report changes the yard only under an accepted plan, and leaves it as that plan's
-  start with exactly the reported moves made. A crew at work can report any move from its last one
-  on, and none before. It stays at work just when it says `still_working` and has moves left. A
-  repeat of the latest report succeeds while its plan is kept, and neither that nor a refused one
-  changes anything.
+  start with exactly the reported moves, the arrivals and the departures made. It adds and loses no
+  wagon. A crew at work can report any move from its last one on, and none before. It stays at work
+  just when it says `still_working` and has moves left. A repeat of the latest report succeeds while
+  its plan is kept, and neither that nor a refused one changes anything.
+- **Departures.** A train leaves just when it's listed and ready. Only its wagons go, no others move,
+  and the other trains stay listed.
+- **Arrivals.** Wagons are taken just when they're new and fit their track and the yard, no ready
+  train stands there, and no crew at work has a move left there. They stand at the open end, and no
+  others move. The plan is dropped just when a remaining move uses that track.
+- **Both.** Each raises the revision by one, and a refused one changes nothing. The other ready
+  trains stay ready. A kept plan has the same id, stage and moves, and no train's status under it
+  changes. Its remaining moves are legal and take the same wagons, and its earlier ones show the same
+  yard and ready trains. Which refusal is given, which problems a train is left with and the order of
+  an inspection's ready trains are only tested.
+- **The register.** An entry's wagons are exactly those that the yard gained or lost, and a
+  departure's are a ready train's. No route edits or removes an entry. One that adds or loses a wagon
+  without an entry leaves no plan, as recording the yard does, and so can't while a crew is at work.
+  That no route but `PUT /yard` does that, and which entries are shown, are only tested.
 - **Stale edits.** The revision goes up whenever the yard changes, and never down. A possible yard
   is recorded just when it comes with the present revision and no crew is at work.
 - **Jobs.** No route lets someone in the wrong job change the yard or the trains, make, drop or
-  accept a plan, report on one or give out a job.
+  accept a plan, report on one, record an arrival or a departure, or give out a job.
 
 **Where the proofs stop**
-- The rules on jobs, on the revision's going up and on a crew's keeping its plan are proved for
-  every route, taking the store and sign-in on trust. The store also checks them at every change.
+- The rules on jobs, on the register, on the revision's going up and on a crew's keeping its plan are
+  proved for every route, taking the store and sign-in on trust. The store also checks them at every
+  change, except the one on wagons without an entry.
 - The rest are about the functions in src/yard.stet, src/trains.stet, src/plan.stet and
   src/shift.stet, and those that build the replies for a plan, an inspection and the trains. That a
   route passes them what the request said, sends their answer and takes a valid request is only
@@ -110,12 +137,13 @@ locomotive, 32 bytes to a name or a wagon's number, and 2 MB to a request.
 **Checked on every call**
 - The planner isn't proved. Each plan is replayed before anyone sees it, and again when it's read
   from the disk. It's thrown out unless every move is legal, every train that it doesn't report
-  stands complete at the end, and it reports any copy of an earlier train. It's proved that the
-  check passes just those plans.
+  stands complete at the end, it reports any copy of an earlier train, and its arrivals and
+  departures fit its moves and its list. It's proved that the check passes just those plans.
 - A new plan is also refused if it touches or leaves out a ready train, or leaves out one that the
   latest plan has.
 - It's proved, given those checks, that no two ready trains share a track or a wagon, and that until
-  the yard or the list is replaced, a ready train stays ready and a planned one keeps a plan.
+  it leaves or the yard or the list is replaced, a ready train stays ready. A planned one keeps a plan
+  as long, unless an arrival drops the plan.
 
 **Only tested**
 - That the planner finds a plan, that it passes the checks, and that it leaves the locomotive empty.
@@ -126,4 +154,4 @@ locomotive, 32 bytes to a name or a wagon's number, and 2 MB to a request.
   longest track left empty.
 - That the rest can be planned after every stop, and that a crew which keeps stopping gets there.
 - The routes, against a model of a crew that makes the moves it's shown, one wagon at a time.
-- Sign-in, requests that cross, and that a report survives a crash.
+- Sign-in, requests that cross, and that a report, an arrival or a departure survives a crash.
