@@ -2,11 +2,10 @@
 
 ## Open questions about the spec
 
-1. **Should a departure give a left-out train a new problem?** One that's listed ahead of a planned
-   train has no `wagon_taken` for a wagon that both want. The ticket only changes the problems that a
-   train has, so when that wagon leaves, it isn't reported as unknown until the next plan.
-2. **May the register's older entries be deleted?** Here all are kept on the disk and in memory,
-   though no route shows more than the latest 500.
+1. **May `keep_off` take a train's plan away?** The ticket leaves out a train that needs a named
+   track, but rule 11 says that a train with a plan keeps one, even if nobody has accepted it. The
+   rule is kept: if the latest plan has a train, and no plan is found for it off the named tracks,
+   the request gets 409 `train_would_lose_plan`. To get that plan anyway, upload the list again first.
 
 ## Rules that must always hold
 
@@ -31,6 +30,7 @@
 13. No arrival or departure makes a kept plan's remaining move illegal, or changes which wagons it
     moves.
 14. An entry in the register is never changed or lost.
+15. No move of a plan uses a track that it shows in `keep_off`.
 
 ## Other rules
 
@@ -52,15 +52,24 @@
   train that would leave others nowhere to stand isn't planned.
 - A new plan begins with the latest one's remaining moves, and then tries the trains that it left
   out, in the yard as those moves leave it. To plan afresh, upload the list again. A train that only
-  happens to stand complete at a stop isn't ready, unless the plan is then dropped.
+  happens to stand complete at a stop isn't ready, unless those moves are then given up.
+- If a remaining move uses a track in `keep_off`, all of them are given up, and the plan starts from
+  the yard as it is. If that would lose a train its plan, those that have one go first, and keep
+  their tracks and wagons.
+- A train that stands complete on a track in `keep_off` needs no move, so it's planned and ready.
+- `POST /plans` refuses a body of the wrong form first, as one with an unknown field is. Then come
+  `not_your_job`, `crew_at_work`, `unknown_track` and `train_would_lose_plan`.
+- A departure adds no problem to a left-out train. So one that's listed ahead of the train that took
+  its wagon doesn't report that wagon as unknown until the next plan.
 - The planner stops digging for a train after 5,000 moves, and starts no more trains once a plan has
   50,000, counting those that it carries over.
 - A train list has no revision, so of two uploads the later wins.
 - Only the latest plan is kept. A new plan, yard or train list drops it, as may an arrival (rule 11),
   and its id then gets 404.
-- A plan that's being made when wagons arrive or leave is refused with 409 `plan_outdated`.
-- A name or a number that's blank or too long gets 400 `bad_request`, in an arrival or a departure
-  too. Of several wagons that an arrival lists twice, the refusal names the first.
+- A plan that's being made when wagons arrive or leave is refused with 409 `plan_outdated`. Of two
+  that are made at once the later wins, but it's refused too if it lacks a train that the other has.
+- A name or a number that's blank or too long gets 400 `bad_request`, in an arrival, a departure or
+  `keep_off` too. Of several wagons that an arrival lists twice, the refusal names the first.
 - A report ends the crew's job, unless it says `still_working`.
 - From a plan's acceptance to the crew's final report, the yard, the trains and the plan can't be
   replaced. To call a plan off, the crew or a foreman reports its last completed move, which may be 0.
