@@ -5,13 +5,15 @@ import ./trains { Problem, Train, TrainWagons, stands_at, still_reported }
 import ./yard { Layout, Move, Name, Position, Yard, arrived, carried, cleared, replayed }
 
 // What the planner proposes. It has a list of problems for each train, which is empty if the moves
-// assemble that train. Only a saved plan's draft has `traffic`.
+// assemble that train. Only a saved plan's draft has `traffic`. `keep_off` has the positions of the
+// tracks that no move may use, in order.
 pub data Draft {
   start: Yard,
   trains: List<Train>,
   moves: List<Move>,
   problems: List<List<Problem>>,
   traffic: Traffic = [],
+  keep_off: List<Size> = [],
 }
 
 pub type BadDraft =
@@ -21,15 +23,18 @@ pub type BadDraft =
   | copy_planned
   | traffic_in_the_way
   | no_such_place
+  | bad_keep_off
+  | move_on_kept_off_track
 
-// `start` and `moves` never change. Each arrival or departure is added to `traffic`, and brings
-// `trains` and `problems` up to date.
+// `start`, `moves` and `keep_off` never change. Each arrival or departure is added to `traffic`,
+// and brings `trains` and `problems` up to date.
 pub type Plan {
   pub readonly start: Yard,
   pub readonly trains: List<Train>,
   pub readonly moves: List<Move>,
   pub readonly problems: List<List<Problem>>,
   pub readonly traffic: Traffic,
+  pub readonly keep_off: List<Size>,
 }
   claim @problems.size == @trains.size
   claim every move in @moves { move.track < @start.tracks.size }
@@ -43,7 +48,18 @@ pub type Plan {
   claim reports_copies(@trains, @problems)
   claim every event in @traffic { is_out_of_the_way(event, @start, @trains, @moves, @problems) }
   claim every at in 0..@traffic.size { had_a_place(@traffic, at, @trains.size) }
-  claim every method { @start == old @start and @moves == old @moves }
+  claim are_tracks_in_order(@keep_off, @start)
+  claim every move in @moves { not @keep_off.has(move.track) }
+  claim every method {
+    @start == old @start and @moves == old @moves and @keep_off == old @keep_off
+  }
+
+// Each is one of the yard's tracks, and comes after the one before it.
+spec fn are_tracks_in_order(tracks: [Size], start: Yard) -> Bool {
+  every at, track in tracks {
+    track < start.tracks.size and (at == 0 or tracks[at - 1] < track)
+  }
+}
 
 // The event is on a track that no later move uses, and that no planned train needs.
 spec fn is_out_of_the_way(
@@ -69,6 +85,8 @@ spec fn reports_copies(trains: [Train], problems: [List<Problem>]) -> Bool {
 spec fn Draft.is_right(self) -> Bool {
   end = replayed(@start.position(), @moves)
   @start.allows_all(@moves)
+    and are_tracks_in_order(@keep_off, @start)
+    and (every move in @moves { not @keep_off.has(move.track) })
     and reports_copies(@trains, @problems)
     and (every at in 0..@traffic.size { had_a_place(@traffic, at, @trains.size) })
     and (every event in @traffic { is_out_of_the_way(event, @start, @trains, @moves, @problems) })
@@ -85,9 +103,10 @@ pub fn Plan.new(take draft: Draft) -> Plan {
       and result.moves == (old draft).moves
       and result.problems == (old draft).problems
       and result.traffic == (old draft).traffic
+      and result.keep_off == (old draft).keep_off
   }
 
-  Draft { start, trains, moves, problems, traffic } = take draft
+  Draft { start, trains, moves, problems, traffic, keep_off } = take draft
   end = start.after(moves) catch _ { fail BadDraft.illegal_move }
   if problems.size != trains.size { fail BadDraft.train_left_out }
   for at, train in trains {
@@ -108,7 +127,13 @@ pub fn Plan.new(take draft: Draft) -> Plan {
   }
 
   if not have_places(traffic, trains.size) { fail BadDraft.no_such_place }
-  Plan { start, trains, moves, problems, traffic }
+  for at, track in keep_off {
+    if track >= start.tracks.size { fail BadDraft.bad_keep_off }
+    if at > 0 and keep_off[at - 1] >= track { fail BadDraft.bad_keep_off }
+    if last_moves[track] > 0 { fail BadDraft.move_on_kept_off_track }
+  }
+
+  Plan { start, trains, moves, problems, traffic, keep_off }
 }
 
 // Returns the number of each track's last move, or 0. Searching the moves for each event instead
@@ -359,7 +384,14 @@ pub fn Plan.arrive(edit self, track: Size, wagons: TrainWagons, done: Size) {
 // A plan is saved as its draft, and is checked again when that's read.
 pub Plan is StandIn {
   fn stand_in(self) -> Draft {
-    Draft { start: @start, trains: @trains, moves: @moves, problems: @problems, traffic: @traffic }
+    Draft {
+      start: @start,
+      trains: @trains,
+      moves: @moves,
+      problems: @problems,
+      traffic: @traffic,
+      keep_off: @keep_off,
+    }
   }
 
   fn from_stand_in(take draft: Draft) -> Plan? {

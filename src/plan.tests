@@ -78,3 +78,13 @@ test "a saved plan isn't read if a train left from a place that the list didn't 
   event = Event { after_move: 3, track: 0, change: :departure("z", 5) }
   expect Plan.new(Draft { ..draft(), traffic: [event] }) fails :no_such_place
 }
+
+test "a draft can't pull from or push to a track that it keeps off" {
+  expect Plan.new(Draft { ..draft(), keep_off: [each(0, 1, 2), 3] }) fails :move_on_kept_off_track
+  expect Plan.new(Draft { ..draft(), keep_off: [3] }).stand_in().keep_off == [3]
+}
+
+test "a draft keeps off only the yard's tracks, each once and in order" {
+  idle = Draft { ..draft(), trains: [], moves: [], problems: [] }
+  expect Plan.new(Draft { ..idle, keep_off: [2, each(1, 2, 4)] }) fails :bad_keep_off
+}

@@ -62,7 +62,8 @@ pub type ProblemKind =
   | unknown_wagon
   | wagon_listed_twice
   | wagon_taken
-  // Only the planner finds these three.
+  // Only the planner finds these four.
+  | track_kept_off
   | no_room_for_other_wagons
   | no_moves_found
   | plan_too_long

@@ -11,11 +11,18 @@ import ./sketch { Goal, Siding, Sketch, Turn, unwanted }
 const max_moves = 50_000
 
 // The plan begins with `first_moves`, which have to be legal. It keeps the trains that they leave
-// standing, and goes on to assemble the others.
-pub fn make_plan(start: Yard, trains: [Train], first_moves: [Move] = []) -> Plan {
+// standing, and goes on to assemble the others. No move, even of those, may use a track in
+// `keep_off`.
+pub fn make_plan(
+  start: Yard,
+  trains: [Train],
+  first_moves: [Move] = [],
+  keep_off: [Size] = [],
+) -> Plan {
   yard = start.after(first_moves) catch fault { panic("a first move can't be made: {fault}") }
   var problems = check_trains(trains, yard)
-  (so_far, goals) = sketch_of(yard, trains, problems)
+  report_kept_off(edit problems, yard, trains, keep_off)
+  (so_far, goals) = sketch_of(yard, trains, problems, keep_off)
   var planner = Planner { sketch: Sketch { ..so_far, moves: first_moves } }
   for at, goal in goals {
     if planner.add_train(goal) is some(kind) {
@@ -28,13 +35,35 @@ pub fn make_plan(start: Yard, trains: [Train], first_moves: [Move] = []) -> Plan
 
   // `has_room_for_the_rest` has seen to it that this only fails if it would have at the start.
   _ = digging.set_down(edit sketch, sketch.coupled.size, 0, [])
-  Plan.new(Draft { start, trains, moves: sketch.moves, problems }) catch fault {
+  Plan.new(Draft { start, trains, moves: sketch.moves, problems, keep_off }) catch fault {
     panic("the planner made a bad draft: {fault}")
   }
 }
 
+// Gives a problem to each train that passed its check, but needs a move on one of these tracks.
+fn report_kept_off(
+  edit problems: List<List<Problem>>,
+  yard: Yard,
+  trains: [Train],
+  keep_off: [Size],
+) {
+  tracks = Set.of(keep_off.map(at => yard.tracks[at].name))
+  wagons = Set.of(keep_off.flat_map(at => yard.tracks[at].wagons))
+  for at, train in trains {
+    if not problems[at].is_empty() or train.stands_in(yard) { continue }
+    if tracks.has(train.track) or train.wagons.any(wagon => wagons.has(wagon)) {
+      problems[at].push(Problem { kind: :track_kept_off })
+    }
+  }
+}
+
 // Also returns a goal for each train that's to be assembled, by its position in the list.
-fn sketch_of(yard: Yard, trains: [Train], problems: [List<Problem>]) -> (Sketch, Map<Size, Goal>) {
+fn sketch_of(
+  yard: Yard,
+  trains: [Train],
+  problems: [List<Problem>],
+  keep_off: [Size],
+) -> (Sketch, Map<Size, Goal>) {
   var sidings = yard.tracks.map(track => Siding { wagons: [], capacity: track.capacity })
   var turns = Map<Name, Turn>(), goals = Map<Size, Goal>()
   for at, train in trains {
@@ -53,6 +82,9 @@ fn sketch_of(yard: Yard, trains: [Train], problems: [List<Problem>]) -> (Sketch,
   for at, track in yard.tracks {
     sidings[at].wagons = track.wagons.map(wagon => turns.get(wagon) else unwanted).reversed()
   }
+
+  // A track that's kept off has nothing to pull, and no room.
+  for track in keep_off { sidings[track] = Siding { wagons: [], capacity: 0 } }
 
   coupled = yard.locomotive.wagons.map(wagon => turns.get(wagon) else unwanted)
   (Sketch { sidings, coupled, limit: yard.locomotive.limit }, goals)

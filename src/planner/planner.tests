@@ -224,3 +224,38 @@ test "any yard and list gets a plan, which spares the trains that are ready" (
     expect end_of(plan).locomotive.wagons.is_empty()
   }
 }
+
+test "a train that needs a kept-off track is reported, and still has its track and its wagons" {
+  yard = yard_of(2, [(3, "ab"), (3, ""), (3, "c"), (3, "")])
+  trains = [train(1, "ca"), train(1, "b"), train(3, "c"), train(0, "x")]
+  plan = make_plan(yard, trains, keep_off: [each(0, 1, 2)])
+  expect kinds(plan) == [[:track_kept_off], [:track_taken], [:wagon_taken], [:unknown_wagon]]
+  expect plan.moves == []
+}
+
+test "a train on a kept-off track is planned only if it stands complete" {
+  yard = yard_of(2, [(3, "ab"), (3, "cd"), (3, "")])
+  plan = make_plan(yard, [train(0, "ab"), train(1, "d")], keep_off: [0, 1])
+  expect kinds(plan) == [[], [:track_kept_off]] and plan.ready_after(0) == 0
+}
+
+test "wagons stay on the locomotive if only a kept-off track has room" {
+  plan = make_plan(yard_of(2, [(1, ""), (3, "")], coupled: "ab"), [], keep_off: [1])
+  expect picture(end_of(plan)) == "a: b|"
+}
+
+test "keeping off a track is like planning in a yard that doesn't have it" (
+  seed: u64,
+  capacities: [Few; 5],
+) {
+  set_time_limit(120s)
+  Day { yard, trains } = uneven_day(seed, capacities)
+  place = Size(seed % 5)
+  var layout = yard.layout()
+  layout.tracks.insert(place, Track { name: "Inbound", capacity: 9, wagons: ["900"] })
+  (plan, without) =
+    (make_plan(Yard.new(layout), trains, keep_off: [place]), make_plan(yard, trains))
+  expect plan.problems == without.problems
+  expect plan.moves
+    == without.moves.map(move => Move { ..move, track: move.track + Int(move.track >= place) })
+}
