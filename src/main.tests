@@ -637,6 +637,163 @@ test "whatever fails, traffic is saved with its entry or not at all" with scenar
   })
 }
 
+const t1_on_quay = `{"name":"T1","track":"Quay","wagons":["101"]}`
+
+// Left to itself, its plan parks 900 on Inbound.
+const parking_moves = "pull 2 North, push 1 Quay, push 1 Inbound"
+
+fn start_parking_day(trains: Str = t1_on_quay) -> Team {
+  team = hire_team()
+  yard = `{"revision":0,"locomotive":{"limit":2},"tracks":[`
+    + `{"name":"North","capacity":3,"wagons":["900","101"]},{"name":"Quay","capacity":3},`
+    + `{"name":"Spur","capacity":3,"wagons":["102"]},{"name":"Inbound","capacity":3}]}`
+  expect team.dispatcher.put("/yard", yard).status() == 200
+  expect team.dispatcher.put("/trains", `{"trains":[` + trains + "]}").status() == 200
+  team
+}
+
+// `tracks` are separated by spaces.
+fn plan_off(by: TestClient, tracks: Str) -> Reply {
+  by.post("/plans", json.object().put("keep_off", tracks.words().map(word => Text(word))).finish())
+}
+
+fn moves_in(reply: Reply) -> Text {
+  moves = json.decode<ShownPlan>(reply.body).moves
+  moves.map(move => "{move.direction} {move.count} {move.track}").join(", ")
+}
+
+test "a track that the plan keeps off takes an arrival while the crew works" with scenarios {
+  with_server(() => {
+    Team { dispatcher, foreman, crew } = start_parking_day()
+    plan = plan_off(dispatcher, "Inbound")
+    expect plan.status() == 201 and plan.text_at("planned.0.name") == "T1"
+    expect not moves_in(plan).contains("Inbound")
+
+    address = "/plans/{plan.text_at("id")}"
+    expect foreman.post("{address}/accept", "").status() == 200
+    expect arrive(dispatcher, "Inbound", "201 202 203").status() == 201
+    expect report(crew, address, plan.int_at("moves.size")).status() == 200
+    expect statuses_in(crew.get("/trains")) == ["ready"]
+    expect crew.get("/yard").json_at("tracks.3.wagons") == `["201","202","203"]`
+
+    expect depart(foreman, "T1").status() == 201
+    expect crew.get(address).json_at("keep_off") == `["Inbound"]`
+  })
+}
+
+test "a plan shows each kept-off track once, in the yard's order, even after a restart"
+    with scenarios {
+  with_server(() => {
+    Team { dispatcher, crew, .. } = start_parking_day()
+    plan = plan_off(dispatcher, "Inbound Spur Inbound")
+    address = "/plans/{plan.text_at("id")}"
+    expect plan.json_at("keep_off") == `["Spur","Inbound"]`
+    expect picture_in(crew.get("{address}/moves/{plan.int_at("moves.size")}")) == ": 900|101|102|"
+
+    kill()
+    start([])
+    expect crew.get("/plans/latest").body == plan.body and crew.get(address).body == plan.body
+  })
+}
+
+test "with no track named, a plan may use them all" with scenarios {
+  with_server(() => {
+    plan = start_parking_day().dispatcher.post("/plans", each("", `{}`, `{"keep_off":[]}`))
+    expect moves_in(plan) == parking_moves and plan.json_at("keep_off") == "[]"
+  })
+}
+
+test "a train whose track or wagon is kept off is reported" with scenarios {
+  with_server(() => {
+    team = start_parking_day(
+      t1_on_quay
+        + `,{"name":"T2","track":"Inbound","wagons":["102"]}`
+        + `,{"name":"T3","track":"Spur","wagons":["999"]}`
+    )
+    plan = plan_off(team.dispatcher, each("Inbound", "Spur"))
+    (kept_off, unknown) =
+      (`[{"kind":"track_kept_off"}]`, `[{"kind":"unknown_wagon","wagon":"999"}]`)
+    expect plan.text_at("planned.0.name") == "T1"
+    expect plan.json_at("unplanned.0.problems") == kept_off
+    expect plan.json_at("unplanned.1.problems") == unknown
+    list = team.crew.get("/trains")
+    expect statuses_in(list) == ["waiting", "no_plan", "no_plan"]
+    expect list.json_at("trains.1.problems") == kept_off
+    expect list.json_at("trains.2.problems") == unknown
+
+    // The next plan doesn't keep off it.
+    team.work()
+    expect statuses_in(team.crew.get("/trains")) == ["ready", "ready", "no_plan"]
+  })
+}
+
+test "the room on a kept-off track doesn't count" with scenarios {
+  with_server(() => {
+    team = start_parking_day(`{"name":"T4","track":"North","wagons":["101"]}`)
+    plan = plan_off(team.dispatcher, "Quay Spur Inbound")
+    expect plan.json_at("moves") == "[]"
+    expect plan.json_at("unplanned.0.problems") == `[{"kind":"no_room_for_other_wagons"}]`
+  })
+}
+
+test "the remaining moves are carried over, unless one uses a kept-off track" with scenarios {
+  with_server(() => {
+    team = start_parking_day()
+    team.work(last_move: 2)
+    expect moves_in(plan_off(team.dispatcher, "Spur")) == "push 1 Inbound"
+    expect moves_in(plan_off(team.dispatcher, "Spur Inbound")) == "push 1 North"
+    next = team.dispatcher.post("/plans", "")
+    expect moves_in(next) == "push 1 North" and next.json_at("keep_off") == "[]"
+    expect moves_in(plan_off(team.dispatcher, "Spur")) == "push 1 North"
+  })
+}
+
+test "a request to keep off tracks is refused for the first reason, and changes nothing"
+    with scenarios {
+  with_server(() => {
+    team = start_parking_day()
+    (address, dispatcher) = (team.make_plan(), team.dispatcher)
+    before = dispatcher.get(address).body
+    for tracks in ["Nowhere", "Quay Nowhere", "inbound"] {
+      expect refusal_in(plan_off(dispatcher, tracks)) == "400 unknown_track"
+    }
+
+    for body in [
+      `{"keep_off":"Inbound"}`,
+      `{"keep_off":null}`,
+      `{"keep_off":[3]}`,
+      `{"keep_off":[""]}`,
+      `{"keepoff":["Inbound"]}`,
+      `["Inbound"]`,
+      `{"keep_off":`,
+    ] {
+      expect refusal_in(dispatcher.post("/plans", body)) == "400 bad_request"
+    }
+
+    expect refusal_in(plan_off(team.crew, "Nowhere")) == "403 not_your_job"
+    expect dispatcher.get("/plans/latest").body == before
+    expect team.foreman.post("{address}/accept", "").status() == 200
+    for tracks in ["Inbound", "Nowhere"] {
+      expect refusal_in(plan_off(dispatcher, tracks)) == "409 crew_at_work"
+    }
+  })
+}
+
+test "keeping off a track can't take a train's plan away, until the list is uploaded again"
+    with scenarios {
+  with_server(() => {
+    Team { dispatcher, .. } = start_parking_day()
+    (before, track) = (dispatcher.post("/plans", "").body, each("North", "Quay"))
+    refusal = plan_off(dispatcher, track)
+    expect refusal_in(refusal) == "409 train_would_lose_plan"
+    expect refusal.contains("Train T1") and refusal.contains("track_kept_off")
+    expect dispatcher.get("/plans/latest").body == before
+
+    expect dispatcher.put("/trains", `{"trains":[` + t1_on_quay + "]}").status() == 200
+    expect plan_off(dispatcher, track).text_at("unplanned.0.problems.0.kind") == "track_kept_off"
+  })
+}
+
 data ShownMove { direction: Text, track: Text, count: Int }
 data ShownTrain { name: Text }
 data ShownPlan is Json { id: Text, moves: List<ShownMove>, planned: List<ShownTrain> }
@@ -877,6 +1034,7 @@ fn set_up_people(name: Str) -> Customer {
   _ = foreman.post("{address}/accept", "")
   _ = report(crew, address, 1)
   _ = dispatcher.post("/plans", "")
+  _ = plan_off(dispatcher, "2 2")
 
   // This ends the crew's session, so they log in again.
   password = "{name}-chris password"

@@ -5,13 +5,13 @@ import server/http { Created, Reply, Request, Response, SignedIn }
 import server/verbs { Verbs }
 import ./plan { Plan }
 import ./refusals
-import ./shift { Shift, Stage, Work }
+import ./shift { Refusal, Shift, Stage, Work, WouldLosePlan }
 import ./state { database }
 import ./trains { Problem }
 import ./yard { Direction, Layout, Locomotive, Name, Track, carried, replayed }
 
 pub fn add_routes(edit router: http.Router<Text>) {
-  router.write("POST /plans", create)
+  router.with(http.Options { max_body: 2_000_000 }, group => group.write("POST /plans", create))
   router.read("GET /plans/latest", show_latest)
   router.read("GET /plans/:id", show)
   router.read("GET /plans/:id/moves/:number", show_move)
@@ -28,6 +28,7 @@ data PlanView is Json {
   id: Text,
   stage: Stage,
   last_completed_move: Int,
+  keep_off: List<Name>,
   planned: List<PlannedTrain>,
   unplanned: List<UnplannedTrain>,
   moves: List<MoveView>,
@@ -94,20 +95,39 @@ fn view_of(work: Work) -> PlanView {
     id: work.id,
     stage: work.stage,
     last_completed_move: work.done,
+    keep_off: plan.keep_off.map(track => plan.start.tracks[track].name),
     planned,
     unplanned,
     moves,
   }
 }
 
+data PlanRequest is Json { keep_off: List<Name> = [] }
+
 // Planning can take seconds, so it's done before the change. `propose` refuses the plan if it has
 // gone out of date meanwhile.
-fn create(caller: SignedIn<Text>, request: Request) -> Response {
+fn create(
+  caller: SignedIn<Text>,
+  request: Request,
+  body: http.Body,
+  asked: http.Later<PlanRequest>,
+) -> Response {
+  PlanRequest { keep_off } = if body.bytes.is_empty() {
+    PlanRequest {}
+  } else {
+    // The library has a code of its own for an unknown field.
+    asked.read() catch e {
+      fail if e.status == 400 { error.with_code(e, "bad_request") } else { e }
+    }
+  }
+
   plan = database.read(request, state => {
     state.permit(caller.id, :make_plan)
     if state.shift.is_crew_at_work() { fail refusals.error_for(:crew_at_work) }
-    state.shift.next_plan()
-  })
+    state.shift.next_plan(keep_off) catch Refusal(refusal) { fail refusals.error_for(refusal) }
+  }) catch WouldLosePlan(lost) {
+    return refusals.would_lose_plan(lost)
+  }
 
   database.write(request, caller, (state, tx) => {
     state.permit(tx.user_id, :make_plan)

@@ -3,7 +3,7 @@
 import error
 import json { Json }
 import server/http { Response }
-import ./shift { Refusal }
+import ./shift { Refusal, WouldLosePlan }
 import ./trains
 import ./yard { BadLayout }
 
@@ -55,4 +55,10 @@ pub fn bad_layout(fault: BadLayout) -> Response {
     :wagon_listed_twice(number) =>
       bad_request("wagon_listed_twice", "Wagon {number} is in two places.")
   }
+}
+
+pub fn would_lose_plan(lost: WouldLosePlan) -> Response {
+  message = "Train {lost.train} has a plan, and would lose it with these tracks kept off "
+    + "({lost.problem.name}). Name other tracks, or upload the train list again to plan afresh."
+  http.json(409, json.encode(ErrorBody { error: "train_would_lose_plan", message }))
 }

@@ -2,7 +2,9 @@
 import server/store
 import ./plan { Plan, is_used_after, later_moves_are_undisturbed }
 import ./planner/planner
-import ./trains { Problem, Train, TrainWagons, check_trains, max_trains, standing_trains_are_apart }
+import ./trains {
+  Problem, ProblemKind, Train, TrainWagons, check_trains, max_trains, standing_trains_are_apart,
+}
 import ./yard {
   BadLayout, Name, Yard, are_distinct, arrived, carried, cleared, first_repeat, replayed,
 }
@@ -19,6 +21,7 @@ pub fn Work.continues(self, earlier: Work) -> Bool {
   @id == earlier.id
     and @plan.start == earlier.plan.start
     and @plan.moves == earlier.plan.moves
+    and @plan.keep_off == earlier.plan.keep_off
     and @done >= earlier.done
 }
 
@@ -147,11 +150,32 @@ pub fn Shift.list_trains(edit self, take trains: List<Train>) {
   @trains = trains
 }
 
-// Plans what's left to do, beginning with the latest plan's remaining moves. Starting afresh could
-// lose a train, since one that only happens to stand at a stop would be taken as ready.
-pub fn Shift.next_plan(self) -> Plan {
-  work = @work else return planner.make_plan(@yard, @trains)
-  planner.make_plan(@yard, @trains, first_moves: work.plan.moves[work.done..])
+// A train that has a plan, and what would be reported for it if some tracks were kept off.
+pub data WouldLosePlan { train: Name, problem: ProblemKind }
+
+// Plans what's left to do, with no move on a track in `names`. It begins with the latest plan's
+// remaining moves if it can. Starting afresh could lose a train, since one that only happens to
+// stand at a stop would be taken as ready.
+pub fn Shift.next_plan(self, names: [Name] = []) -> Plan {
+  keep_off = @yard.find_tracks(names) else fail Refusal.unknown_track
+  work = @work else return planner.make_plan(@yard, @trains, [], keep_off)
+  if not keep_off.any(track => @has_move_left_on(track)) {
+    return planner.make_plan(@yard, @trains, work.plan.moves[work.done..], keep_off)
+  }
+
+  plan = planner.make_plan(@yard, @trains, [], keep_off)
+  if first_lost(work.plan, plan) is some(lost) { fail lost }
+  plan
+}
+
+fn first_lost(latest: Plan, next: Plan) -> WouldLosePlan? {
+  for at, train in latest.trains {
+    if latest.problems[at].is_empty() and next.problems[at].first() is some(problem) {
+      return WouldLosePlan { train: train.name, problem: problem.kind }
+    }
+  }
+
+  none
 }
 
 // Whether `plan` touches or leaves out a ready train, or leaves out one that has a plan.

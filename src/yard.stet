@@ -353,6 +353,19 @@ pub fn Yard.clear(edit self, track: Size) {
 
 pub fn Yard.find_track(self, name: Str) -> Size? { @tracks.find_where(track => track.name == name) }
 
+// Returns the positions of the named tracks, each once and in order, or none if one is unknown.
+pub fn Yard.find_tracks(self, names: [Name]) -> List<Size>? {
+  (named, known) = (Set.of(names), Set.of(@tracks.map(track => track.name)))
+  if not names.all(name => known.has(name)) { return none }
+
+  var found = List<Size>()
+  for at, track in @tracks {
+    if named.has(track.name) { found.push(at) }
+  }
+
+  found
+}
+
 pub fn Yard.layout(self) -> Layout {
   Layout { locomotive: copy @locomotive, tracks: copy @tracks }
 }
