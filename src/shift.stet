@@ -6,7 +6,7 @@ import ./trains {
   Problem, ProblemKind, Train, TrainWagons, check_trains, max_trains, standing_trains_are_apart,
 }
 import ./yard {
-  BadLayout, Name, Yard, are_distinct, arrived, carried, cleared, first_repeat, replayed,
+  BadLayout, Move, Name, Yard, are_distinct, arrived, carried, cleared, first_repeat, replayed,
 }
 
 // The crew is at work while a plan is `accepted`. Its report ends that, as `stopped` or
@@ -163,19 +163,27 @@ pub fn Shift.next_plan(self, names: [Name] = []) -> Plan {
     return planner.make_plan(@yard, @trains, work.plan.moves[work.done..], keep_off)
   }
 
-  plan = planner.make_plan(@yard, @trains, [], keep_off)
-  if first_lost(work.plan, plan) is some(lost) { fail lost }
-  plan
+  afresh = planner.make_plan(@yard, @trains, [], keep_off)
+  if not @is_set_back_by(afresh) { return afresh }
+  planner.make_plan(@yard, @trains, @moves_for_planned_trains(keep_off), keep_off)
 }
 
-fn first_lost(latest: Plan, next: Plan) -> WouldLosePlan? {
-  for at, train in latest.trains {
-    if latest.problems[at].is_empty() and next.problems[at].first() is some(problem) {
-      return WouldLosePlan { train: train.name, problem: problem.kind }
+// Assembles just the trains that have a plan, so that no other takes their tracks, wagons or room.
+fn Shift.moves_for_planned_trains(self, keep_off: [Size]) -> List<Move> {
+  var planned = List<Train>(), waiting = List<Name>()
+  for at, standing in @standings() {
+    if standing.status is not :no_plan { planned.push(@trains[at]) }
+    if standing.status is :waiting { waiting.push(@trains[at].name) }
+  }
+
+  plan = planner.make_plan(@yard, planned, [], keep_off, may_disturb: waiting)
+  for at, train in plan.trains {
+    if plan.problems[at].first() is some(problem) {
+      fail WouldLosePlan { train: train.name, problem: problem.kind }
     }
   }
 
-  none
+  plan.moves
 }
 
 // Whether `plan` touches or leaves out a ready train, or leaves out one that has a plan.

@@ -1,3 +1,4 @@
+import random
 import ./helpers { Day, Few, picture, pull, push, train, uneven_day, yard_of }
 import ./plan { Draft }
 import ./planner/planner
@@ -175,4 +176,107 @@ test "an arrival ends only its own wagons' being unknown" {
     Problem { kind: :unknown_wagon, wagon: "y" },
     Problem { kind: :wagon_listed_twice, wagon: "x" },
   ]
+}
+
+fn stopped_after(last_move: Size, yard: Yard, trains: [Train]) -> Shift {
+  var shift = Shift.new()
+  shift.record_yard(yard, 0)
+  shift.list_trains(trains)
+  shift.plan_as("p")
+  shift.accept("p")
+  shift.report("p", last_move, false)
+  shift
+}
+
+test "a half-built train keeps its track when the remaining moves are given up" {
+  yard = yard_of(2, [(3, "axb"), (3, ""), (3, "")])
+  var shift = stopped_after(2, yard, [train(1, "ba"), train(1, "a")])
+  expect picture(shift.yard) == ": xb|a|" and shift.has_move_left_on(2)
+
+  shift.propose("q", shift.next_plan(["2"]))
+  expect shift.statuses() == [:waiting, :no_plan]
+  expect shift.standings()[1].problems[0] == Problem { kind: :track_taken, taken_by: "ba" }
+}
+
+test "a train that isn't ready still lends its track when the remaining moves are given up" {
+  yard = yard_of(1, [(5, "abcde"), (9, ""), (1, ""), (1, "")])
+  var shift = stopped_after(2, yard, [train(1, "a"), train(2, "e")])
+  expect picture(shift.yard) == ": bcde|a||" and shift.has_move_left_on(3)
+  expect shift.next_plan(["1"]) fails WouldLosePlan { train: "e", problem: :no_moves_found }
+
+  shift.propose("q", shift.next_plan(["3"]))
+  expect shift.statuses() == [:waiting, :waiting]
+}
+
+test "a left-out train doesn't take the room that a planned one needs" {
+  var shift = Shift.new()
+  shift.record_yard(yard_of(2, [(2, "xb"), (1, "a"), (2, "y"), (3, "")]), 0)
+  shift.list_trains([train(2, "a"), train(0, "b")])
+  shift.propose("p", shift.next_plan(["1", "2"]))
+  expect shift.statuses() == [:no_plan, :waiting] and shift.has_move_left_on(3)
+
+  shift.propose("q", shift.next_plan(["3"]))
+  expect shift.statuses() == [:no_plan, :waiting]
+  expect shift.standings()[0].problems == [Problem { kind: :no_room_for_other_wagons }]
+}
+
+test "a train that would leave a wagon nowhere to stand isn't kept by a lucky last push" {
+  shift = stopped_after(0, yard_of(2, [(1, ""), (1, "")], coupled: "xa"), [train(1, "a")])
+  expect shift.next_plan(["0"]) fails WouldLosePlan {
+    train: "a",
+    problem: :no_room_for_other_wagons,
+  }
+}
+
+// Tries every sequence of moves on the `open` tracks, and shares nothing with the planner.
+fn can_finish(start: Yard, trains: [Train], open: [Size]) -> Bool {
+  if trains.all(train => train.stands_in(start)) { return true }
+  var to_visit: List<Yard> = [start], seen = Set.of([picture(start)])
+  while to_visit.pop() is some(yard) {
+    if yard.locomotive.wagons.is_empty() and trains.all(train => train.stands_in(yard)) {
+      return true
+    }
+
+    for track in open {
+      for move in [pull(track, 1), push(track, 1)] {
+        next = yard.after([move]) catch _ { continue }
+        if seen.add(picture(next)) { to_visit.push(next) }
+      }
+    }
+  }
+
+  false
+}
+
+test "at any stop, keeping off a track is refused only if the planned trains need it" (seed: u64) {
+  set_time_limit(120s)
+  var rng = random.new(seed), letters = copy "abcde".bytes
+  rng.shuffle(edit letters)
+  tracks = ["abc", "de", "", ""].map(cut => (cut.size + rng.below(3), cut[..]))
+  trains = [(0, 2), (1, 2), (2, 3), (3, 5)].map(
+    ((from, to)) => train(rng.below(4), letters[from..to].utf8_lossy())
+  )
+  var shift = stopped_after(0, yard_of(1 + rng.below(3), tracks), trains)
+
+  for _ in 0..8 {
+    (named, before) = (Name("{rng.below(4)}"), shift.statuses())
+    var planned = List<Train>(), open: List<Size> = [0, 1, 2, 3]
+    open.retain(track => "{track}" != named)
+    for at, train in trains {
+      if before[at] is not :no_plan { planned.push(train) }
+      if before[at] is :ready { open.retain(track => "{track}" != train.track) }
+    }
+
+    if can_finish(shift.yard, planned, open) {
+      plan = shift.next_plan([named])
+      expect plan.moves.all(move => open.has(move.track))
+      shift.propose("p", plan)
+    } else {
+      expect shift.next_plan([named]) fails WouldLosePlan { .. }
+      shift.plan_as("p")
+    }
+
+    shift.accept("p")
+    if shift.is_crew_at_work() { shift.report("p", 1, false) }
+  }
 }

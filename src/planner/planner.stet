@@ -12,17 +12,18 @@ const max_moves = 50_000
 
 // The plan begins with `first_moves`, which have to be legal. It keeps the trains that they leave
 // standing, and goes on to assemble the others. No move, even of those, may use a track in
-// `keep_off`.
+// `keep_off`. The trains in `may_disturb` may lend their tracks, even if they stand complete.
 pub fn make_plan(
   start: Yard,
   trains: [Train],
   first_moves: [Move] = [],
   keep_off: [Size] = [],
+  may_disturb: [Name] = [],
 ) -> Plan {
   yard = start.after(first_moves) catch fault { panic("a first move can't be made: {fault}") }
   var problems = check_trains(trains, yard)
   report_kept_off(edit problems, yard, trains, keep_off)
-  (so_far, goals) = sketch_of(yard, trains, problems, keep_off)
+  (so_far, goals) = sketch_of(yard, trains, problems, keep_off, may_disturb)
   var planner = Planner { sketch: Sketch { ..so_far, moves: first_moves } }
   for at, goal in goals {
     if planner.add_train(goal) is some(kind) {
@@ -63,6 +64,7 @@ fn sketch_of(
   trains: [Train],
   problems: [List<Problem>],
   keep_off: [Size],
+  may_disturb: [Name],
 ) -> (Sketch, Map<Size, Goal>) {
   var sidings = yard.tracks.map(track => Siding { wagons: [], capacity: track.capacity })
   var turns = Map<Name, Turn>(), goals = Map<Size, Goal>()
@@ -70,7 +72,7 @@ fn sketch_of(
     if not problems[at].is_empty() { continue }
     track = yard.tracks.find_where(track => track.name == train.track)
       else panic("the train passed its check")
-    if train.stands_in(yard) {
+    if train.stands_in(yard) and (keep_off.has(track) or not may_disturb.has(train.name)) {
       sidings[track].is_closed = true
     } else {
       goals[at] = Goal { track, first: Turn(turns.size), size: train.wagons.size }
