@@ -794,6 +794,20 @@ test "keeping off a track can't take a train's plan away, until the list is uplo
   })
 }
 
+test "of two plans that cross, neither takes the other's train or kept-off tracks" with scenarios {
+  with_server(() => {
+    team = start_parking_day()
+    (people, tracks) = ([team.dispatcher, team.foreman], ["Inbound", "Quay"])
+    replies = simulate(only: [], () => tasks.map_index(2, i => plan_off(people[i], tracks[i])))
+
+    // The one that keeps off Quay has no T1, so it's taken only if it comes first.
+    expect replies[0].json_at("keep_off") == `["Inbound"]`
+    expect replies[1].status() == 409 or replies[1].json_at("keep_off") == `["Quay"]`
+    expect team.crew.get("/plans/latest").body == replies[0].body
+    expect statuses_in(team.crew.get("/trains")) == ["waiting"]
+  })
+}
+
 data ShownMove { direction: Text, track: Text, count: Int }
 data ShownTrain { name: Text }
 data ShownPlan is Json { id: Text, moves: List<ShownMove>, planned: List<ShownTrain> }
@@ -834,6 +848,7 @@ type TrackAt = Int where 0 <= it <= 2
 type Step =
   | record(Bool)
   | plan
+  | plan_off(TrackAt)
   | accept
   | report(Few, Bool)
   | finish
@@ -855,6 +870,8 @@ data Model {
   done: Int = 0,
   listed: List<TrackAt> = [2, 0, 1],
   entries: List<Text> = [],
+  keep_off: List<Text> = [],
+  has_kept_off: Bool = false,
 }
 
 fn Model.address(self) -> Text { "/plans/{@shown.id}" }
@@ -872,8 +889,35 @@ fn Model.record(edit self, by: TestClient, is_stale: Bool) {
 fn Model.plan(edit self, by: TestClient) {
   reply = by.post("/plans", "")
   expect reply.status() == if @stage == "accepted" { 409 } else { 201 }
-  if reply.status() != 201 { return }
+  if reply.status() == 201 { @take_plan(by, reply, []) }
+}
+
+// The train that's wanted on `train_track` can't be assembled without a move on `track`.
+fn Model.needs(self, train_track: TrackAt, track: TrackAt) -> Bool {
+  has_wagon_there = wagons(wanted[train_track]).any(wagon => @ground.tracks[track].contains(wagon))
+  @ground.tracks[train_track] != wanted[train_track] and (train_track == track or has_wagon_there)
+}
+
+fn Model.plan_off(edit self, by: TestClient, track: TrackAt) {
+  reply = plan_off(by, "{track}")
+  at_risk = @listed.filter(other => @status(other) == "waiting" and not @is_left_alone(track))
+  if @stage == "accepted" {
+    expect refusal_in(reply) == "409 crew_at_work"
+  } else if at_risk.any(other => @needs(other, track) or reply.status() != 201) {
+    // Whether the other tracks have enough room is tested in shift.tests.
+    expect refusal_in(reply) == "409 train_would_lose_plan"
+  } else {
+    expect reply.status() == 201
+    @take_plan(by, reply, ["{track}"])
+    @has_kept_off = true
+    expect @is_left_alone(track)
+    expect @listed.all(other => not @needs(other, track) or @status(other) == "no_plan")
+  }
+}
+
+fn Model.take_plan(edit self, by: TestClient, reply: Reply, keep_off: List<Text>) {
   expect by.get(@address()).status() == 404
+  @keep_off = keep_off
   @shown = json.decode<ShownPlan>(reply.body)
   @stage = "proposed"
   @done = 0
@@ -929,7 +973,7 @@ fn Model.is_left_alone(self, track: TrackAt) -> Bool {
 // The status of the train that's wanted on a track, or "" if it has left.
 fn Model.status(self, track: TrackAt) -> Text {
   if not @listed.has(track) { return "" }
-  is_possible = if @stage == "" or @entries.is_empty() {
+  is_possible = if @stage == "" or (@entries.is_empty() and not @has_kept_off) {
     wagons(wanted[track]).all(wagon => @ground.picture().contains(wagon))
   } else {
     @shown.planned.any(train => train.name == wanted[track])
@@ -988,6 +1032,7 @@ test "the server agrees with a crew that makes the moves it's shown" (steps: Ste
       match step {
         :record(is_stale) => model.record(dispatcher, is_stale)
         :plan => model.plan(dispatcher)
+        :plan_off(track) => model.plan_off(foreman, track)
         :accept => model.accept(foreman)
         :report(more, still_working) => model.report(crew, model.done + more, still_working)
         :finish => model.report(crew, model.shown.moves.size, false)
@@ -1013,6 +1058,7 @@ test "the server agrees with a crew that makes the moves it's shown" (steps: Ste
       } else {
         expect latest.text_at("stage") == model.stage
         expect latest.int_at("last_completed_move") == model.done
+        expect latest.json_at("keep_off") == json.encode(model.keep_off)
       }
     }
   })

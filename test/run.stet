@@ -17,7 +17,8 @@ data Yard is Json { revision: Int, locomotive: Locomotive, tracks: List<Track> }
 data Train { name: Text, track: Text, wagons: List<Text> }
 data Trains is Json { trains: List<Train> }
 data Move { number: Int }
-data Plan is Json { id: Text, moves: List<Move> }
+data Plan is Json { id: Text, moves: List<Move>, keep_off: List<Text> }
+data PlanRequest is Json { keep_off: List<Text> }
 data Report is Json { last_completed_move: Int }
 data Standing { status: Text }
 data Standings is Json { trains: List<Standing> }
@@ -87,6 +88,13 @@ fn upload_largest_day(dispatcher: web.Client) -> Trains {
   wanted
 }
 
+// Names every track, in reverse order and as often as 2 MB allows.
+fn keep_off_every_track(foreman: web.Client, tracks: List<Text>) {
+  keep_off = List.filled_by(57_000, at => tracks[at % tracks.size]).reversed()
+  plan = foreman.post_json<Plan>("/plans", json.encode(PlanRequest { keep_off }))
+  if plan.keep_off != tracks or not plan.moves.is_empty() { panic("a track isn't kept off") }
+}
+
 // Makes and accepts a plan, and reports this percentage of its moves.
 fn work_on_plan(foreman: web.Client, percent: Int) {
   plan = foreman.post_json<Plan>("/plans", "\{}")
@@ -142,6 +150,7 @@ fn main() {
   }
 
   wanted = upload_largest_day(log_in("dispatcher"))
+  keep_off_every_track(log_in("foreman"), wanted.trains.map(train => train.track))
   work_on_plan(log_in("foreman"), 50)
   halfway = log_in("foreman").get_json<Yard>("/yard")
 
