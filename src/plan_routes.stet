@@ -64,6 +64,16 @@ fn view_of(work: Work) -> PlanView {
   claim result.moves.size == work.plan.moves.size
   claim every at, move in result.moves { move.describes(work.plan, at) }
 
+  // It shows the plan's kept-off tracks, in order, and no move on one of them.
+  claim result.keep_off.size == work.plan.keep_off.size
+  claim every at, track in work.plan.keep_off {
+    result.keep_off[at] == work.plan.start.tracks[track].name
+  }
+
+  claim every move in result.moves {
+    every name in result.keep_off { move.track != name }
+  }
+
   // Each train is listed once: with its problems if it has any, and otherwise as planned.
   claim result.planned.size + result.unplanned.size == work.plan.trains.size
   claim every at, train in work.plan.trains {

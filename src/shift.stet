@@ -157,6 +157,16 @@ pub data WouldLosePlan { train: Name, problem: ProblemKind }
 // remaining moves if it can. Starting afresh could lose a train, since one that only happens to
 // stand at a stop would be taken as ready.
 pub fn Shift.next_plan(self, names: [Name] = []) -> Plan {
+  claim if succeeds {
+    every name in names { @yard.find_track(name) is not none }
+  }
+
+  // It keeps off just the tracks that this call names.
+  claim if succeeds {
+    result.start == @yard
+      and every at, track in @yard.tracks { result.keep_off.has(at) == names.has(track.name) }
+  }
+
   keep_off = @yard.find_tracks(names) else fail Refusal.unknown_track
   work = @work else return planner.make_plan(@yard, @trains, [], keep_off)
   if not keep_off.any(track => @has_move_left_on(track)) {
@@ -419,6 +429,12 @@ pub fn Shift.arrive(edit self, track_name: Str, wagons: TrainWagons) {
 
   claim if succeeds and (old @yard).find_track(track_name) is some(track) {
     if (old self).has_move_left_on(track) { @work is none } else { @keeps_plan_of(old self) }
+  }
+
+  // A plan never turns wagons away from a track that it keeps off, and isn't dropped for them.
+  claim if (old @work) is some(was) and (old @yard).find_track(track_name) is some(track) {
+    has_room = (old @yard).can_take(track, wagons) and not (old self).has_ready_train_on(track_name)
+    if was.plan.keep_off.has(track) and has_room { succeeds and @work is not none }
   }
 
   // Under a plan that's kept, no train's status changes.

@@ -355,6 +355,11 @@ pub fn Yard.find_track(self, name: Str) -> Size? { @tracks.find_where(track => t
 
 // Returns the positions of the named tracks, each once and in order, or none if one is unknown.
 pub fn Yard.find_tracks(self, names: [Name]) -> List<Size>? {
+  claim (result is none) == any name in names { @find_track(name) is none }
+  claim if result is some(positions) {
+    every at, track in @tracks { positions.has(at) == names.has(track.name) }
+  }
+
   (named, known) = (Set.of(names), Set.of(@tracks.map(track => track.name)))
   if not names.all(name => known.has(name)) { return none }
 

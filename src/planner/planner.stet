@@ -20,6 +20,8 @@ pub fn make_plan(
   keep_off: [Size] = [],
   may_disturb: [Name] = [],
 ) -> Plan {
+  claim result.start == start and result.trains == trains and result.keep_off == keep_off
+
   yard = start.after(first_moves) catch fault { panic("a first move can't be made: {fault}") }
   var problems = check_trains(trains, yard)
   report_kept_off(edit problems, yard, trains, keep_off)
