@@ -44,6 +44,7 @@ call $frank GET /plans/$plan/moves/2   # the yard after move 2
 call $frank POST /plans/$plan/accept
 call $chris POST /plans/$plan/report '{"last_completed_move": 2}'
 call $dora POST /plans                 # the rest, from where the crew stopped
+call $dora POST /plans '{"keep_off": ["Spur"]}'  # the same, with no move on Spur
 
 call $dora POST /arrivals '{"track": "Spur", "wagons": ["999"]}'
 call $frank POST /departures '{"train": "T1"}'  # refused until T1 is ready
@@ -57,8 +58,8 @@ call $chris GET /register
 | `GET /yard`, `GET /trains` | anyone signed in | Shows the yard, or each train as `ready`, `waiting` or `no_plan`, with its `problems` |
 | `PUT /yard` | dispatcher, foreman | Records the whole yard. `revision` is the one that you last read |
 | `PUT /trains` | dispatcher | Replaces the wanted trains, and checks them against the yard |
-| `POST /plans` | dispatcher, foreman | Plans from the yard as it is, beginning with the latest plan's remaining moves |
-| `GET /plans/latest`, `GET /plans/:id` | anyone signed in | Shows the moves, and the `planned` and `unplanned` trains |
+| `POST /plans` | dispatcher, foreman | Plans from the yard as it is, beginning with the latest plan's remaining moves. An optional body names tracks to `keep_off` |
+| `GET /plans/latest`, `GET /plans/:id` | anyone signed in | Shows the moves, `keep_off`, and the `planned` and `unplanned` trains |
 | `GET /plans/:id/moves/:number` | anyone signed in | Shows a move's wagons and the yard after it. 0 is the start |
 | `POST /plans/:id/accept` | foreman | Hands the plan to the crew |
 | `POST /plans/:id/report` | crew, foreman | Commits up to `last_completed_move`. With `"still_working": true` the plan stays open |
@@ -70,7 +71,14 @@ call $chris GET /register
 
 A refusal is `{"error": CODE, "message": …}`. A train's problems are `unknown_wagon`,
 `wagon_listed_twice`, `wagon_taken`, `unknown_track`, `longer_than_track`, `track_taken`,
-`no_room_for_other_wagons`, `no_moves_found`, `plan_too_long` and `not_planned_yet`.
+`track_kept_off`, `no_room_for_other_wagons`, `no_moves_found`, `plan_too_long` and
+`not_planned_yet`.
+
+A plan makes no move on a track in its `keep_off`, and doesn't count that track's room. If one of the
+latest plan's remaining moves is there, it starts afresh. A train that needs such a track is left out
+with `track_kept_off`. But a train that has a plan never loses it this way, for whatever reason: the
+request gets 409 `train_would_lose_plan`, which names the train. To plan without it, upload the list
+again first. The next request names its own tracks.
 
 An arrival or a departure keeps the latest plan, and shows in it from the last reported move on. But
 with no crew at work, an arrival on a track that a remaining move uses drops the plan. A train that a
@@ -98,6 +106,11 @@ or the locomotive, 32 bytes to a name or a wagon's number, and 2 MB to a request
   lists it with its problems.
 - **Inspection.** The moves that a plan lists, and the wagons, the yard and the ready trains that
   the foreman sees after one, are those that a report of that move commits.
+- **Kept-off tracks.** No move of a plan uses a track that it shows in `keep_off`. Those are just the
+  tracks that were named for it, each once and in the yard's order, and they stay the same while it's
+  kept. No plan is made if a name is unknown. An arrival on one of them is never refused for the
+  crew's sake, and never drops the plan. Which trains get `track_kept_off`, which moves are carried
+  over and which requests are refused are only tested.
 - **Acceptance.** A plan is accepted only for the yard and the trains as they are. The crew is then
   at work, unless it has no moves, and none of the three is replaced until the crew has ended.
 - **Reports.** A report changes the yard only under an accepted plan, and leaves it as that plan's
@@ -137,8 +150,9 @@ or the locomotive, 32 bytes to a name or a wagon's number, and 2 MB to a request
 **Checked on every call**
 - The planner isn't proved. Each plan is replayed before anyone sees it, and again when it's read
   from the disk. It's thrown out unless every move is legal, every train that it doesn't report
-  stands complete at the end, it reports any copy of an earlier train, and its arrivals and
-  departures fit its moves and its list. It's proved that the check passes just those plans.
+  stands complete at the end, it reports any copy of an earlier train, its arrivals and departures
+  fit its moves and its list, and its `keep_off` has only tracks that no move uses, each once and in
+  order. It's proved that the check passes just those plans.
 - A new plan is also refused if it touches or leaves out a ready train, or leaves out one that the
   latest plan has.
 - It's proved, given those checks, that no two ready trains share a track or a wagon, and that until
@@ -150,8 +164,10 @@ or the locomotive, 32 bytes to a name or a wagon's number, and 2 MB to a request
   It's compared with an exhaustive search in small yards, and tried on full ones and on the largest
   day. Its plans aren't the shortest. It may report `no_moves_found` for a train that could be made
   if that takes it over 5,000 moves, the locomotive moves only one wagon, or the yard is tight.
-  That means that, setting finished trains and their tracks aside, the wagons wouldn't fit with the
-  longest track left empty.
+  That means that, setting aside kept-off tracks, finished trains' tracks and what stands on them,
+  the wagons wouldn't fit with the longest track left empty.
+- That `train_would_lose_plan` is given only when the planned trains need a named track. That's
+  compared with an exhaustive search in small yards. In others, the planner's limits can cause it too.
 - That the rest can be planned after every stop, and that a crew which keeps stopping gets there.
 - The routes, against a model of a crew that makes the moves it's shown, one wagon at a time.
 - Sign-in, requests that cross, and that a report, an arrival or a departure survives a crash.
