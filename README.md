@@ -96,9 +96,11 @@ or the locomotive, 32 bytes to a name or a wagon's number, and 2 MB to a request
 - **Moves.** A move only changes where the line of wagons on one track is uncoupled, so none is
   taken from behind another, added or lost. A move is refused just when it would break a limit, it
   moves nothing, or its track or its wagons aren't there.
-- **The train list.** A train passes the check just when the yard has its track, long enough, and
-  its wagons, each listed once, and no train that passed ahead of it has one of those. So the trains
-  that pass share no track and no wagon. Which problems a failing train is given is only tested.
+- **The train list.** Trains that stand complete are checked first, and the rest in the list's order.
+  One passes just when its track exists and is long enough, its wagons are in the yard and listed
+  once, and no train that has passed wants that track or one of those wagons. Which problems a failing
+  train is given is only tested, and so is that a plan follows this check. A plan that carries moves
+  over checks the yard as they will leave it, so a later train can win there (REVIEWS.md, bug 1).
 - **Ready trains.** A ready train stands on its track, in order, with nothing else there. Under a
   plan, a train is ready just when it's planned and no move still to come is on its track, so none
   is waiting once the plan is completed. With no plan, it's ready just when it stands complete and
@@ -120,18 +122,20 @@ or the locomotive, 32 bytes to a name or a wagon's number, and 2 MB to a request
   its plan is kept, and neither that nor a refused one changes anything.
 - **Departures.** A train leaves just when it's listed and ready. Only its wagons go, no others move,
   and the other trains stay listed.
-- **Arrivals.** Wagons are taken just when they're new and fit their track and the yard, no ready
-  train stands there, and no crew at work has a move left there. They stand at the open end, and no
-  others move. The plan is dropped just when a remaining move uses that track.
-- **Both.** Each raises the revision by one, and a refused one changes nothing. The other ready
-  trains stay ready. A kept plan has the same id, stage and moves, and no train's status under it
-  changes. Its remaining moves are legal and take the same wagons, and its earlier ones show the same
-  yard and ready trains. Which refusal is given, which problems a train is left with and the order of
-  an inspection's ready trains are only tested.
+- **Arrivals.** Wagons are taken just when they're new, they fit their track and the yard, no ready
+  train stands there, and they aren't in the way of a crew at work. They stand at the open end, and no
+  others move. With no crew at work, wagons in a plan's way drop the plan. A track that a remaining
+  move uses always counts as in the way. That no other track does, such as one that the crew has
+  finished with, is only tested.
+- **After an arrival or a departure.** The revision is one higher, and the other ready trains stay
+  ready. A kept plan has the same id, stage and moves, and no other train's status under it changes.
+  Its remaining moves are legal and take the same wagons, and its earlier ones show the same yard and
+  ready trains. A refusal changes nothing. Which refusal is given, which problems a train is left with
+  and the order of an inspection's ready trains are only tested.
 - **The register.** An entry's wagons are exactly those that the yard gained or lost, and a
-  departure's are a ready train's. No route edits or removes an entry. One that adds or loses a wagon
-  without an entry leaves no plan, as recording the yard does, and so can't while a crew is at work.
-  That no route but `PUT /yard` does that, and which entries are shown, are only tested.
+  departure's are a ready train's. No route edits or removes an entry. No wagon comes or goes without
+  an entry while a crew is at work or a plan is kept. That only `PUT /yard` does so at other times, and
+  which entries are shown, are only tested.
 - **Stale edits.** The revision goes up whenever the yard changes, and never down. A possible yard
   is recorded just when it comes with the present revision and no crew is at work.
 - **Jobs.** No route lets someone in the wrong job change the yard or the trains, make, drop or
@@ -140,7 +144,7 @@ or the locomotive, 32 bytes to a name or a wagon's number, and 2 MB to a request
 **Where the proofs stop**
 - The rules on jobs, on the register, on the revision's going up and on a crew's keeping its plan are
   proved for every route, taking the store and sign-in on trust. The store also checks them at every
-  change, except the one on wagons without an entry.
+  change, except that no wagon comes or goes without an entry.
 - The rest are about the functions in src/yard.stet, src/trains.stet, src/plan.stet and
   src/shift.stet, and those that build the replies for a plan, an inspection and the trains. That a
   route passes them what the request said, sends their answer and takes a valid request is only
@@ -149,23 +153,24 @@ or the locomotive, 32 bytes to a name or a wagon's number, and 2 MB to a request
 
 **Checked on every call**
 - The planner isn't proved. Each plan is replayed before anyone sees it, and again when it's read
-  from the disk. It's thrown out unless every move is legal, every train that it doesn't report
-  stands complete at the end, it reports any copy of an earlier train, its arrivals and departures
-  fit its moves and its list, and its `keep_off` has only tracks that no move uses, each once and in
-  order. It's proved that the check passes just those plans.
+  from the disk. It's proved that a plan passes just when:
+  - every move is legal, and every planned train stands complete at the end
+  - no planned train is a copy of an earlier one, with the same track and wagons
+  - its arrivals and departures fit its moves and its list
+  - its `keep_off` has only tracks that no move uses, each once and in order
 - A new plan is also refused if it touches or leaves out a ready train, or leaves out one that the
   latest plan has.
 - It's proved, given those checks, that no two ready trains share a track or a wagon, and that until
-  it leaves or the yard or the list is replaced, a ready train stays ready. A planned one keeps a plan
-  as long, unless an arrival drops the plan.
+  it leaves or the yard or the list is replaced, a ready train stays ready. A planned train keeps a
+  plan for just as long, unless an arrival drops the plan.
 
 **Only tested**
 - That the planner finds a plan, that it passes the checks, and that it leaves the locomotive empty.
   It's compared with an exhaustive search in small yards, and tried on full ones and on the largest
   day. Its plans aren't the shortest. It may report `no_moves_found` for a train that could be made
   if that takes it over 5,000 moves, the locomotive moves only one wagon, or the yard is tight.
-  That means that, setting aside kept-off tracks, finished trains' tracks and what stands on them,
-  the wagons wouldn't fit with the longest track left empty.
+  A yard is tight if its wagons wouldn't fit with the longest track left empty. Kept-off tracks,
+  finished trains' tracks and the wagons on them don't count toward that.
 - That `train_would_lose_plan` is given only when the planned trains need a named track. That's
   compared with an exhaustive search in small yards. In others, the planner's limits can cause it too.
 - That the rest can be planned after every stop, and that a crew which keeps stopping gets there.
