@@ -6,7 +6,7 @@ import server/request_search
 import server/scenarios { Reply, TestClient, anonymous, as_user, kill, start }
 import ./helpers { layout_of, picture, train, wagons }
 import ./trains { Train }
-import ./yard { Layout, Yard }
+import ./yard { Layout, Name, Yard }
 
 fn with_server(scene: fn()) {
   scenarios.run(main, settings: ["ADMIN_NAME=admin", "ADMIN_PASSWORD=admin password"], scene)
@@ -642,9 +642,11 @@ const t1_on_quay = `{"name":"T1","track":"Quay","wagons":["101"]}`
 // Left to itself, its plan parks 900 on Inbound.
 const parking_moves = "pull 2 North, push 1 Quay, push 1 Inbound"
 
-fn start_parking_day(trains: Str = t1_on_quay) -> Team {
+fn start_parking_day(trains: Str = t1_on_quay, limit: Int = 2) -> Team {
   team = hire_team()
-  yard = `{"revision":0,"locomotive":{"limit":2},"tracks":[`
+  yard = `{"revision":0,"locomotive":{"limit":`
+    + "{limit}"
+    + `},"tracks":[`
     + `{"name":"North","capacity":3,"wagons":["900","101"]},{"name":"Quay","capacity":3},`
     + `{"name":"Spur","capacity":3,"wagons":["102"]},{"name":"Inbound","capacity":3}]}`
   expect team.dispatcher.put("/yard", yard).status() == 200
@@ -805,6 +807,86 @@ test "of two plans that cross, neither takes the other's train or kept-off track
     expect replies[1].status() == 409 or replies[1].json_at("keep_off") == `["Quay"]`
     expect team.crew.get("/plans/latest").body == replies[0].body
     expect statuses_in(team.crew.get("/trains")) == ["waiting"]
+  })
+}
+
+// `numbers` are separated by spaces.
+fn listed(name: Name, numbers: Str, track: Name) -> Text {
+  json.encode(Train { name, track, wagons: numbers.words().map(word => Name(word)) })
+}
+
+fn taken_by_t1(wagon: Str) -> Text {
+  json.object().put("kind", "wagon_taken").put("wagon", wagon).put("taken_by", "T1").finish()
+}
+
+// Its plan leaves out T2, and parks T1's wagon 900 on T2's track with move 2.
+fn start_rival_day(t2_wagons: Str) -> Team {
+  trains = [listed("T1", "900 101", "Quay"), listed("T2", t2_wagons, "Inbound")]
+  start_parking_day(trains.join(","), limit: 1)
+}
+
+test "an arrival can't drop the plan if a left-out train would then have another's wagon"
+    with scenarios {
+  with_server(() => {
+    team = start_rival_day("900")
+    team.work(last_move: 2)
+    paths = ["/yard", "/trains", "/register", "/plans/latest"]
+    before = paths.map(path => team.crew.get(path).body)
+    refusal = arrive(team.foreman, "North", "201")
+    expect refusal.status() == 409 and refusal.text_at("error") == "train_would_take_wagon"
+    expect refusal.text_at("message")
+      == "Train T2 would become ready with wagon 900, which train T1 has. "
+        + "Use another track, or correct the train list."
+
+    // The other refusals come first.
+    expect refusal_in(arrive(team.foreman, "North", "102")) == "400 wagon_listed_twice"
+    expect refusal_in(arrive(team.foreman, "North", "201 202 203")) == "400 track_overfull"
+    expect paths.map(path => team.crew.get(path).body) == before
+    expect refusal_in(depart(team.foreman, "T2")) == "409 not_ready"
+
+    expect arrive(team.foreman, "Spur", "201").status() == 201
+    plan = team.dispatcher.post("/plans", "")
+    expect plan.text_at("planned.0.name") == "T1"
+    expect plan.json_at("unplanned.0.problems") == "[{taken_by_t1("900")}]"
+  })
+}
+
+test "with no plan, an arrival can't complete a train that has another's wagon" with scenarios {
+  with_server(() => {
+    team = start_rival_day("202 900")
+    team.work(last_move: 2)
+    expect arrive(team.foreman, "North", "201").status() == 201
+    expect team.crew.get("/plans/latest").status() == 404
+    refusal = arrive(team.foreman, "Inbound", "202")
+    expect refusal.status() == 409 and refusal.text_at("error") == "train_would_take_wagon"
+    expect statuses_in(team.crew.get("/trains")) == ["waiting", "no_plan"]
+
+    just_t2 = `{"trains":[` + listed("T2", "202 900", "Inbound") + "]}"
+    expect team.dispatcher.put("/trains", just_t2).status() == 200
+    expect arrive(team.foreman, "Inbound", "202").status() == 201
+    expect statuses_in(team.crew.get("/trains")) == ["ready"]
+  })
+}
+
+test "an arrival is taken if the train that wants another's wagon stays left out" with scenarios {
+  with_server(() => {
+    team = start_rival_day("900")
+    (last_move, plan_status) = each((1, 404), (4, 200))
+    team.work(last_move)
+    expect arrive(team.foreman, "North", "201").status() == 201
+    expect team.crew.get("/plans/latest").status() == plan_status
+    expect statuses_in(team.crew.get("/trains")) == ["waiting", "no_plan"]
+  })
+}
+
+test "a train that arrives complete may still take another's track" with scenarios {
+  with_server(() => {
+    team = start_parking_day(t1_on_quay + "," + listed("T2", "201", "Quay"), limit: 1)
+    _ = team.make_plan()
+    expect arrive(team.foreman, "Quay", "201").status() == 201
+    list = team.crew.get("/trains")
+    expect statuses_in(list) == ["no_plan", "ready"]
+    expect list.json_at("trains.0.problems") == `[{"kind":"track_taken","taken_by":"T2"}]`
   })
 }
 
