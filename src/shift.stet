@@ -88,6 +88,14 @@ pub type Shift {
     }
   }
 
+  // A train that's shown as wanting another's wagon becomes ready only when someone has the trains
+  // judged again. `depart` is left out since it changes the trains' places in the list.
+  claim every method except [record_yard, list_trains, propose, depart] {
+    every at, was in (old self).standings() {
+      if was.has_wagon_taken() { @standings()[at].status is not :ready }
+    }
+  }
+
 pub Shift is store.Row
 pub Shift is Equal
 
@@ -477,6 +485,10 @@ pub fn Shift.work_named(self, id: Str) -> read Work {
 
 pub type Status = ready | waiting | no_plan
 pub data Standing { status: Status, problems: List<Problem> }
+
+spec fn Standing.has_wagon_taken(self) -> Bool {
+  any problem in @problems { problem.kind is :wagon_taken }
+}
 
 // Says how each of the wanted trains stands.
 pub fn Shift.standings(self) -> List<Standing> {

@@ -280,3 +280,52 @@ test "at any stop, keeping off a track is refused only if the planned trains nee
     if shift.is_crew_at_work() { shift.report("p", 1, false) }
   }
 }
+
+// Five trains compete for four tracks and a few wagons. "x" and "y" haven't arrived yet.
+fn rival_day(edit rng: random.Rng) -> Shift {
+  var shift = Shift.new(), trains = List<Train>(), letters = copy "abcxy".bytes
+  shift.record_yard(yard_of(1 + rng.below(3), [(3, "ab"), (3, ""), (3, "c"), (3, "")]), 0)
+  for at in 0..5 {
+    rng.shuffle(edit letters)
+    wanted = train(rng.below(4), letters[..1 + rng.below(2)].utf8_lossy())
+    trains.push(Train { ..wanted, name: "T{at}" })
+  }
+
+  shift.list_trains(trains)
+  shift
+}
+
+// Tries one thing that may happen in a day. A refusal is as good a step as any.
+fn Shift.take_step(edit self, edit rng: random.Rng) {
+  (track, wagon) = (Name("{rng.below(4)}"), Name(["x", "y", "z"][rng.below(3)]))
+  {
+    match rng.below(8) {
+      0 => @plan_as("p")
+      1 | 2 => @propose("p", @next_plan([track]))
+      3 | 4 => {
+        @accept("p")
+        @report("p", 1 + rng.below(3), still_working: false)
+      }
+      5 | 6 => @arrive(track, [wagon])
+      else => _ = @depart("T{rng.below(5)}")
+    }
+  } catch _ {}
+}
+
+test "among rivals, no arrival makes a train ready that's shown with a taken wagon" (seed: u64) {
+  set_time_limit(120s)
+  var rng = random.new(seed)
+  var shift = rival_day(edit rng)
+  for _ in 0..20 {
+    shift.take_step(edit rng)
+    for track in ["0", "1", "2", "3"] {
+      var after = copy shift
+      after.arrive(track, [Name(["x", "y"][rng.below(2)])]) catch _ { expect after == shift }
+      for at, was in shift.standings() {
+        if was.problems.any(problem => problem.kind is :wagon_taken) {
+          expect after.statuses()[at] is :no_plan | :waiting
+        }
+      }
+    }
+  }
+}
