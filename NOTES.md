@@ -31,6 +31,7 @@
     moves.
 14. An entry in the register is never changed or lost.
 15. No move of a plan uses a track that it shows in `keep_off`.
+16. No arrival makes a train ready that was shown with `wagon_taken`.
 
 ## Other rules
 

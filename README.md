@@ -64,7 +64,7 @@ call $chris GET /register
 | `POST /plans/:id/accept` | foreman | Hands the plan to the crew |
 | `POST /plans/:id/report` | crew, foreman | Commits up to `last_completed_move`. With `"still_working": true` the plan stays open |
 | `POST /departures` | dispatcher, foreman | Takes a ready `train` out of the yard, the list and the plan |
-| `POST /arrivals` | dispatcher, foreman | Puts new `wagons` at a `track`'s open end, unless a ready train or a crew at work has it |
+| `POST /arrivals` | dispatcher, foreman | Puts new `wagons` at a `track`'s open end, unless a ready train or a crew at work has it, or a train would take another's wagon |
 | `GET /register` | anyone signed in | Shows the latest 500 arrivals and departures, oldest first |
 | `GET /people`, `POST /people`, `DELETE /people/:id` | admin | Lists, adds and removes people |
 | `POST /login`, `POST /logout`, `POST /password` | everyone | The last takes `old_password` and `new_password` |
@@ -83,6 +83,12 @@ again first. The next request names its own tracks.
 An arrival or a departure keeps the latest plan, and shows in it from the last reported move on. But
 with no crew at work, an arrival on a track that a remaining move uses drops the plan. A train that a
 kept plan left out stays `no_plan` until the next, with `not_planned_yet` once its problems have gone.
+
+With no plan, a train that stands complete is ready. So an arrival can make a train ready by
+completing it, or by dropping a plan that had parked wagons on its track. If the list shows that train
+with `wagon_taken`, the arrival gets 409 `train_would_take_wagon`, unless it's refused for another
+reason, and nothing changes. The message names the first such train, its first taken wagon and the
+train that has that wagon. Use another track, or correct the list.
 
 The limits are 200 tracks, 10,000 wagons and 200 trains, 500 wagons to a track, a train, an arrival
 or the locomotive, 32 bytes to a name or a wagon's number, and 2 MB to a request.
@@ -123,10 +129,11 @@ or the locomotive, 32 bytes to a name or a wagon's number, and 2 MB to a request
 - **Departures.** A train leaves just when it's listed and ready. Only its wagons go, no others move,
   and the other trains stay listed.
 - **Arrivals.** Wagons are taken just when they're new, they fit their track and the yard, no ready
-  train stands there, and they aren't in the way of a crew at work. They stand at the open end, and no
-  others move. With no crew at work, wagons in a plan's way drop the plan. A track that a remaining
-  move uses always counts as in the way. That no other track does, such as one that the crew has
-  finished with, is only tested.
+  train stands there, they aren't in the way of a crew at work, and they'd make no train ready that's
+  shown with `wagon_taken`. They stand at the open end, and no others move. With no crew at work,
+  wagons in a plan's way drop the plan. A track that a remaining move uses always counts as in the
+  way. That no other track does, such as one that the crew has finished with, is only tested, and so
+  is which trains are shown with `wagon_taken`.
 - **After an arrival or a departure.** The revision is one higher, and the other ready trains stay
   ready. A kept plan has the same id, stage and moves, and no other train's status under it changes.
   Its remaining moves are legal and take the same wagons, and its earlier ones show the same yard and

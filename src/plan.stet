@@ -361,6 +361,10 @@ pub fn Plan.arrive(edit self, track: Size, wagons: TrainWagons, done: Size) {
     @problems,
   )
   claim @trains == old @trains
+  claim every at, event in @traffic {
+    event.after_move == ((old @traffic).get(at)?.after_move else done)
+  }
+
   claim every at, problems in old @problems { @problems[at].is_empty() == problems.is_empty() }
   claim every number: Size {
     was = (old self).position_after(number)

@@ -3,7 +3,7 @@
 import error
 import json { Json }
 import server/http { Response }
-import ./shift { Refusal, WouldLosePlan }
+import ./shift { Refusal, WouldLosePlan, WouldTakeWagon }
 import ./trains
 import ./yard { BadLayout }
 
@@ -61,4 +61,10 @@ pub fn would_lose_plan(lost: WouldLosePlan) -> Response {
   message = "Train {lost.train} has a plan, and would lose it with these tracks kept off "
     + "({lost.problem.name}). Name other tracks, or upload the train list again to plan afresh."
   http.json(409, json.encode(ErrorBody { error: "train_would_lose_plan", message }))
+}
+
+pub fn would_take_wagon(taken: WouldTakeWagon) -> Response {
+  message = "Train {taken.train} would become ready with wagon {taken.wagon}, "
+    + "which train {taken.taken_by} has. Use another track, or correct the train list."
+  http.json(409, json.encode(ErrorBody { error: "train_would_take_wagon", message }))
 }

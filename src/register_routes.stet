@@ -4,7 +4,7 @@ import server/http { Created, Reply, Request, Response, SignedIn }
 import server/verbs { Verbs }
 import ./refusals
 import ./register { Entry }
-import ./shift { Refusal }
+import ./shift { Refusal, WouldTakeWagon }
 import ./state { database }
 import ./trains { TrainWagons }
 import ./yard { BadLayout, Name }
@@ -26,6 +26,7 @@ fn arrive(caller: SignedIn<Text>, request: Request, body: Arrival) -> Response {
       match e {
         Refusal(refusal) => fail refusals.error_for(refusal)
         BadLayout(fault) => return refusals.bad_layout(fault)
+        WouldTakeWagon(taken) => return refusals.would_take_wagon(taken)
       }
     }
 

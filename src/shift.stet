@@ -4,6 +4,7 @@ import ./plan { Plan, is_used_after, later_moves_are_undisturbed }
 import ./planner/planner
 import ./trains {
   Problem, ProblemKind, Train, TrainWagons, check_trains, max_trains, standing_trains_are_apart,
+  stands_at,
 }
 import ./yard {
   BadLayout, Move, Name, Yard, are_distinct, arrived, carried, cleared, first_repeat, replayed,
@@ -419,13 +420,27 @@ pub fn Shift.depart(edit self, name: Str) -> Train {
   @trains.remove(at)
 }
 
+// A train that an arrival would make ready, though it's shown that another has this wagon.
+pub data WouldTakeWagon { train: Name, wagon: Name, taken_by: Name }
+
+// The arrival would leave no plan, and a train that's shown with a taken wagon would stand
+// complete.
+spec fn Shift.would_give_away_wagon(self, track: Size, wagons: [Name]) -> Bool {
+  (@work is none or @has_move_left_on(track)) and any at, train in @trains {
+    @standings()[at].has_wagon_taken()
+      and stands_at(train, @yard, arrived(@yard.position(), track, wagons))
+      and not train.is_copy_of_any(@trains[..at])
+  }
+}
+
 // Puts new wagons at a track's open end. That drops a plan whose remaining moves use the track.
 pub fn Shift.arrive(edit self, track_name: Str, wagons: TrainWagons) {
   claim succeeds
     == ((old @yard).find_track(track_name) is some(track)
       and (old @yard).can_take(track, wagons)
       and not (old self).has_ready_train_on(track_name)
-      and not ((old self).is_crew_at_work() and (old self).has_move_left_on(track)))
+      and not ((old self).is_crew_at_work() and (old self).has_move_left_on(track))
+      and not (old self).would_give_away_wagon(track, wagons))
   claim if succeeds { @revision == old @revision + 1 } else { self == old self }
 
   // Just these wagons come, and no others move.
@@ -457,10 +472,36 @@ pub fn Shift.arrive(edit self, track_name: Str, wagons: TrainWagons) {
     fail Refusal.track_in_use
   }
 
-  @yard = @yard.with_arrival(track, wagons)
+  yard = @yard.with_arrival(track, wagons)
+  leaves_no_plan = @work is none or is_in_the_way
+  if leaves_no_plan and @first_to_take_wagon(yard) is some(taken) { fail taken }
+
+  @yard = yard
   @revision += 1
   if is_in_the_way { @work = none }
   if edit @work is some(work) { work.plan.arrive(track, wagons, work.done) }
+}
+
+// Returns the first train that's shown with a taken wagon, and is ready in `yard` with no plan.
+fn Shift.first_to_take_wagon(self, yard: Yard) -> WouldTakeWagon? {
+  claim (result is not none) == any at, train in @trains {
+    @standings()[at].has_wagon_taken()
+      and train.stands_in(yard)
+      and not train.is_copy_of_any(@trains[..at])
+  }
+
+  after = Shift { yard, trains: @trains }.standings()
+  for at, standing in @standings() {
+    if after[at].status is not :ready { continue }
+    taken = standing.problems.first_where(problem => problem.kind is :wagon_taken) else continue
+    return WouldTakeWagon {
+      train: @trains[at].name,
+      wagon: taken.wagon else panic("the problem names its wagon"),
+      taken_by: taken.taken_by else panic("the problem names the other train"),
+    }
+  }
+
+  none
 }
 
 fn Shift.has_move_left_on(self, track: Size) -> Bool {

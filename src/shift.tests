@@ -188,6 +188,25 @@ fn stopped_after(last_move: Size, yard: Yard, trains: [Train]) -> Shift {
   shift
 }
 
+test "a refused arrival names the first train that would take a wagon, and its first" {
+  yard = yard_of(1, [(4, "abcd"), (4, ""), (2, ""), (1, "")])
+  trains = [train(1, "abcd"), train(3, "b"), train(2, "cb"), train(3, "a")]
+  var shift = stopped_after(6, yard, trains)
+  expect picture(shift.yard) == ": d||cb|a"
+  expect shift.arrive("0", ["x"]) fails WouldTakeWagon { train: "cb", wagon: "c", taken_by: "abcd" }
+}
+
+test "a copy of a train doesn't stop an arrival, since it won't be ready" {
+  var shift = stopped_after(2, yard_of(1, [(4, "abcd"), (9, ""), (1, "")]), [
+    train(1, "a"),
+    Train { ..train(1, "a"), name: "copy" },
+    train(2, "d"),
+  ])
+  expect shift.statuses() == [:waiting, :no_plan, :waiting]
+  shift.arrive("0", ["x"])
+  expect shift.statuses() == [:ready, :no_plan, :waiting]
+}
+
 test "a half-built train keeps its track when the remaining moves are given up" {
   yard = yard_of(2, [(3, "axb"), (3, ""), (3, "")])
   var shift = stopped_after(2, yard, [train(1, "ba"), train(1, "a")])
