@@ -890,6 +890,84 @@ test "a train that arrives complete may still take another's track" with scenari
   })
 }
 
+// Its plan keeps off T1's track, and happens to leave T1's wagons on Spur just as T2 wants them.
+fn start_kept_off_day() -> Team {
+  team = hire_team()
+  yard = `{"revision":0,"locomotive":{"limit":3},"tracks":[`
+    + `{"name":"North","capacity":3,"wagons":["101","102","103"]},{"name":"Quay","capacity":3},`
+    + `{"name":"Spur","capacity":3},{"name":"Inbound","capacity":3}]}`
+  trains = [
+    listed("T1", "102 101", "Inbound"),
+    listed("T2", "101 102", "Spur"),
+    listed("T3", "103", "Quay"),
+  ]
+  expect team.dispatcher.put("/yard", yard).status() == 200
+  expect team.dispatcher.put("/trains", `{"trains":[` + trains.join(",") + "]}").status() == 200
+
+  plan = plan_off(team.dispatcher, "Inbound")
+  expect moves_in(plan) == "pull 3 North, push 1 Quay, push 2 Spur"
+  expect plan.json_at("unplanned.0.problems") == `[{"kind":"track_kept_off"}]`
+  expect plan.json_at("unplanned.1.problems") == both_taken_by_t1()
+  team
+}
+
+fn both_taken_by_t1() -> Text { "[{taken_by_t1("101")},{taken_by_t1("102")}]" }
+
+fn planned_in(reply: Reply) -> List<Text> {
+  json.decode<ShownPlan>(reply.body).planned.map(train => train.name)
+}
+
+test "a train that the remaining moves would complete doesn't get ahead of an earlier one"
+    with scenarios {
+  with_server(() => {
+    plan = start_kept_off_day().dispatcher.post("/plans", "")
+    expect planned_in(plan) == ["T1", "T3"]
+    expect plan.json_at("unplanned.0.problems") == both_taken_by_t1()
+  })
+}
+
+test "a left-out train that stands complete doesn't get ahead of an earlier one" with scenarios {
+  with_server(() => {
+    team = start_kept_off_day()
+    address = "/plans/{team.crew.get("/plans/latest").text_at("id")}"
+    expect team.foreman.post("{address}/accept", "").status() == 200
+    expect report(team.crew, address, 3).status() == 200
+    expect team.crew.get("/yard").json_at("tracks.2.wagons") == `["101","102"]`
+    expect statuses_in(team.crew.get("/trains")) == ["no_plan", "no_plan", "ready"]
+
+    kill()
+    start([])
+    _ = team.make_plan()
+    list = team.crew.get("/trains")
+    expect statuses_in(list) == ["waiting", "no_plan", "ready"]
+    expect list.json_at("trains.1.problems") == both_taken_by_t1()
+    team.work()
+    expect team.crew.get("/yard").json_at("tracks.3.wagons") == `["102","101"]`
+  })
+}
+
+// T2 is planned with wagon 101. The earlier T1 wants it too, and its other wagon has now arrived.
+const late_wagon_trains = `{"name":"T1","track":"North","wagons":["201","101"]},`
+  + `{"name":"T2","track":"Quay","wagons":["101"]}`
+
+fn start_late_wagon_day() -> Team {
+  team = start_parking_day(late_wagon_trains)
+  plan = team.dispatcher.post("/plans", "")
+  expect planned_in(plan) == ["T2"]
+  expect plan.json_at("unplanned.0.problems") == `[{"kind":"unknown_wagon","wagon":"201"}]`
+  expect arrive(team.foreman, "Spur", "201").status() == 201
+  team
+}
+
+test "a train that has a plan keeps its wagon against an earlier one" with scenarios {
+  with_server(() => {
+    plan = start_late_wagon_day().dispatcher.post("/plans", "")
+    expect planned_in(plan) == ["T2"]
+    expect plan.json_at("unplanned.0.problems")
+      == `[{"kind":"wagon_taken","wagon":"101","taken_by":"T2"}]`
+  })
+}
+
 data ShownMove { direction: Text, track: Text, count: Int }
 data ShownTrain { name: Text }
 data ShownPlan is Json { id: Text, moves: List<ShownMove>, planned: List<ShownTrain> }

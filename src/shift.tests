@@ -98,6 +98,19 @@ test "a plan can leave out a train only if the latest plan doesn't have it" {
   expect shift.propose("r", without) fails :plan_outdated
 }
 
+test "a plan that puts a planned train first isn't proposed once that train has lost its plan" {
+  var shift = Shift.new()
+  shift.record_yard(yard_of(1, [(2, "a"), (2, ""), (1, ""), (1, "")]), 0)
+  shift.list_trains([train(1, "xa"), train(2, "a")])
+  shift.plan_as("p")
+  shift.arrive("3", ["x"])
+  plan = shift.next_plan()
+  expect plan.ready_after(1) is not none
+
+  shift.list_trains(shift.trains)
+  expect shift.propose("q", plan) fails :plan_outdated
+}
+
 test "a yard that was read before the crew's report can't undo it" {
   var shift = accepted()
   shift.report("p", 2, false)
