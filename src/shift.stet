@@ -97,6 +97,20 @@ pub type Shift {
     }
   }
 
+  // A train that wasn't ready or planned gets no wagon or track that an earlier one wants, if that
+  // one suits the yard and has no rival ahead of it.
+  claim every method except [depart] {
+    if @work is some(work) {
+      every later, train in old @trains {
+        if work.plan.problems.get(later)?.size == 0 and not (old self).goes_first(later) {
+          every earlier in 0..later {
+            not ((old self).is_unrivaled(earlier) and train.clashes_with((old @trains)[earlier]))
+          }
+        }
+      }
+    }
+  }
+
 pub Shift is store.Row
 pub Shift is Equal
 
@@ -161,6 +175,21 @@ pub fn Shift.list_trains(edit self, take trains: List<Train>) {
 
 // A train that has a plan, and what would be reported for it if some tracks were kept off.
 pub data WouldLosePlan { train: Name, problem: ProblemKind }
+
+// The train is ready, or the latest plan has planned it.
+spec fn Shift.goes_first(self, at: Int) -> Bool {
+  @standings().get(at)?.status == :ready
+    or (@work is some(work) and work.plan.problems.get(at)?.size == 0)
+}
+
+// The train suits the yard. No other that does, and is earlier or goes first, clashes with it.
+spec fn Shift.is_unrivaled(self, at: Int) -> Bool {
+  train = @trains.get(at) else return false
+  train.suits(@yard) and every other_at, other in @trains {
+    is_ahead = other_at < at or (other_at > at and @goes_first(other_at))
+    not (is_ahead and other.suits(@yard) and train.clashes_with(other))
+  }
+}
 
 // Plans what's left to do, with no move on a track in `names`. It begins with the latest plan's
 // remaining moves if it can. Starting afresh could lose a train, since one that only happens to

@@ -361,3 +361,50 @@ test "among rivals, no arrival makes a train ready that's shown with a taken wag
     }
   }
 }
+
+// For each train in a rival day, the problems that other trains should cause it in the next plan.
+// It deals out the wagons and tracks by hand, and shares nothing with the planner or its check.
+fn deal_out(shift: Shift) -> List<List<Problem>> {
+  statuses = shift.statuses()
+  queue = List.filled_by(statuses.size, at => at).sorted_by(at => match statuses[at] {
+    :ready => 0
+    :waiting if shift.work is not none => 1
+    else => 2
+  })
+
+  var holders = List<Train>(), losses = List.filled(statuses.size, List<Problem>())
+  for at in queue {
+    train = shift.trains[at]
+    for holder in holders.filter(holder => holder.track == train.track) {
+      losses[at].push(Problem { kind: :track_taken, taken_by: holder.name })
+    }
+
+    for wagon in train.wagons {
+      for holder in holders.filter(holder => holder.wagons.has(wagon)) {
+        losses[at].push(Problem { kind: :wagon_taken, wagon, taken_by: holder.name })
+      }
+    }
+
+    has_wagons = train.wagons.all(wagon => picture(shift.yard).contains(wagon))
+    if has_wagons and losses[at].is_empty() { holders.push(train) }
+  }
+
+  losses
+}
+
+test "among rivals, a new plan puts ready trains first, then planned ones, then the earlier" (
+  seed: u64,
+) {
+  set_time_limit(120s)
+  var rng = random.new(seed)
+  var shift = rival_day(edit rng)
+  for _ in 0..20 {
+    shift.take_step(edit rng)
+    var after = copy shift
+    keep_off: List<Name> = if rng.below(2) == 0 { [] } else { ["{rng.below(4)}"] }
+    plan = shift.next_plan(keep_off) catch WouldLosePlan(_) { continue }
+    after.propose("q", plan)
+    expect plan.problems.map(problems => problems.filter(problem => problem.taken_by is not none))
+      == deal_out(shift)
+  }
+}
