@@ -32,6 +32,8 @@
 14. An entry in the register is never changed or lost.
 15. No move of a plan uses a track that it shows in `keep_off`.
 16. No arrival makes a train ready that was shown with `wagon_taken`.
+17. A new plan never gives a wagon or a track to a later train ahead of an earlier one that passes the
+    check, unless the later one was ready or had a plan.
 
 ## Other rules
 
@@ -43,8 +45,8 @@
   so a locomotive or a track that's sent with no `wagons` is emptied.
 - A list is taken even if some of its trains don't match the yard, since their wagons may yet arrive.
   Two trains with one name have the whole list refused.
-- If two trains want a wagon or a track, a ready one keeps it, wherever it is in the list. Otherwise
-  the earlier gets it, if it passes the check against the yard, even when no moves are found for it.
+- A train that passes the check keeps its wagons and its track, even when no moves are found for it.
+  One that loses any of them to a rival doesn't pass, so it keeps none of them from later trains.
 - A second train for the same track is planned once the first has left or is off the list.
 - A train whose wagons a recorded yard leaves out stays on the list, as `no_plan` with unknown wagons.
 - Trains are assembled in the list's order, but in a tight yard a plan may borrow the track of one
@@ -53,11 +55,14 @@
   train that would leave others nowhere to stand isn't planned.
 - A new plan begins with the latest one's remaining moves, and then tries the trains that it left
   out, in the yard as those moves leave it. To plan afresh, upload the list again. A train that only
-  happens to stand complete at a stop isn't ready, unless those moves are then given up.
+  happens to stand complete at a stop isn't ready, unless those moves are then given up and it passes
+  the check.
+- A train that passes the check, and stands complete once the carried-over moves are made, is left
+  standing. So its track isn't lent as room, even to an earlier train.
 - If a remaining move uses a track in `keep_off`, all of them are given up, and the plan starts from
-  the yard as it is. If that would lose a train its plan, those that have one go first, and keep
-  their tracks and wagons.
-- A train that stands complete on a track in `keep_off` needs no move, so it's planned and ready.
+  the yard as it is. If that would lose a train its plan, those that have one are assembled first.
+- A train that passes the check, and stands complete on a track in `keep_off`, needs no move. So it's
+  planned and ready.
 - `POST /plans` refuses a body of the wrong form first, as one with an unknown field is. Then come
   `not_your_job`, `crew_at_work`, `unknown_track` and `train_would_lose_plan`.
 - A departure adds no problem to a left-out train. So one that's listed ahead of the train that took
@@ -69,6 +74,7 @@
   and its id then gets 404.
 - A plan that's being made when wagons arrive or leave is refused with 409 `plan_outdated`. Of two
   that are made at once the later wins, but it's refused too if it lacks a train that the other has.
+  So is one that put a train first for having a plan, if the list or the yard was sent again meanwhile.
 - A name or a number that's blank or too long gets 400 `bad_request`, in an arrival, a departure or
   `keep_off` too. Of several wagons that an arrival lists twice, the refusal names the first.
 - A report ends the crew's job, unless it says `still_working`.

@@ -74,6 +74,10 @@ A refusal is `{"error": CODE, "message": …}`. A train's problems are `unknown_
 `track_kept_off`, `no_room_for_other_wagons`, `no_moves_found`, `plan_too_long` and
 `not_planned_yet`.
 
+In a new plan, if two trains pass the check against the yard and want one wagon or track, a ready one
+keeps it, then one that the latest plan has planned, and otherwise the earlier in the list. Merely
+standing complete, now or after the carried-over moves, puts no train ahead.
+
 A plan makes no move on a track in its `keep_off`, and doesn't count that track's room. If one of the
 latest plan's remaining moves is there, it starts afresh. A train that needs such a track is left out
 with `track_kept_off`. But a train that has a plan never loses it this way, for whatever reason: the
@@ -102,11 +106,10 @@ or the locomotive, 32 bytes to a name or a wagon's number, and 2 MB to a request
 - **Moves.** A move only changes where the line of wagons on one track is uncoupled, so none is
   taken from behind another, added or lost. A move is refused just when it would break a limit, it
   moves nothing, or its track or its wagons aren't there.
-- **The train list.** Trains that stand complete are checked first, and the rest in the list's order.
-  One passes just when its track exists and is long enough, its wagons are in the yard and listed
-  once, and no train that has passed wants that track or one of those wagons. Which problems a failing
-  train is given is only tested, and so is that a plan follows this check. A plan that carries moves
-  over checks the yard as they will leave it, so a later train can win there (REVIEWS.md, bug 1).
+- **The train list.** With no plan, trains that stand complete are checked first, and the rest in the
+  list's order. One passes just when its track exists and is long enough, its wagons are in the yard
+  and listed once, and no train that has passed wants that track or one of those wagons. Which
+  problems a failing train is given is only tested.
 - **Ready trains.** A ready train stands on its track, in order, with nothing else there. Under a
   plan, a train is ready just when it's planned and no move still to come is on its track, so none
   is waiting once the plan is completed. With no plan, it's ready just when it stands complete and
@@ -166,8 +169,12 @@ or the locomotive, 32 bytes to a name or a wagon's number, and 2 MB to a request
   - its arrivals and departures fit its moves and its list
   - its `keep_off` has only tracks that no move uses, each once and in order
 - A new plan is also refused if it touches or leaves out a ready train, or leaves out one that the
-  latest plan has.
-- It's proved, given those checks, that no two ready trains share a track or a wagon, and that until
+  latest plan has. And it's refused if it has a train that fails the list's check, with the ready and
+  the planned trains checked first.
+- It's proved, given those checks, that a train which wasn't ready or planned gets no wagon or track
+  that an earlier one wants, if that one suits the yard and has no rival ahead of it. That the earlier
+  one is then planned, if it can be, is only tested.
+- It's also proved that no two ready trains share a track or a wagon, and that until
   it leaves or the yard or the list is replaced, a ready train stays ready. A planned train keeps a
   plan for just as long, unless an arrival drops the plan.
 

@@ -3,8 +3,8 @@ import server/store
 import ./plan { Plan, is_used_after, later_moves_are_undisturbed }
 import ./planner/planner
 import ./trains {
-  Problem, ProblemKind, Train, TrainWagons, check_trains, max_trains, standing_trains_are_apart,
-  stands_at,
+  Problem, ProblemKind, Train, TrainWagons, check_in_turn, check_trains, max_trains,
+  standing_trains_are_apart, stands_at,
 }
 import ./yard {
   BadLayout, Move, Name, Yard, are_distinct, arrived, carried, cleared, first_repeat, replayed,
@@ -97,18 +97,9 @@ pub type Shift {
     }
   }
 
-  // A train that wasn't ready or planned gets no wagon or track that an earlier one wants, if that
-  // one suits the yard and has no rival ahead of it.
+  // No plan lets a train jump the queue for a wagon or a track.
   claim every method except [depart] {
-    if @work is some(work) {
-      every later, train in old @trains {
-        if work.plan.problems.get(later)?.size == 0 and not (old self).goes_first(later) {
-          every earlier in 0..later {
-            not ((old self).is_unrivaled(earlier) and train.clashes_with((old @trains)[earlier]))
-          }
-        }
-      }
-    }
+    if @work is some(work) { (old self).is_fair(work.plan) }
   }
 
 pub Shift is store.Row
@@ -191,9 +182,20 @@ spec fn Shift.is_unrivaled(self, at: Int) -> Bool {
   }
 }
 
+// A train that doesn't go first gets no wagon or track that an earlier, unrivaled one wants.
+spec fn Shift.is_fair(self, plan: Plan) -> Bool {
+  every later, train in @trains {
+    if plan.problems.get(later)?.size == 0 and not @goes_first(later) {
+      every earlier in 0..later {
+        not (@is_unrivaled(earlier) and train.clashes_with(@trains[earlier]))
+      }
+    }
+  }
+}
+
 // Plans what's left to do, with no move on a track in `names`. It begins with the latest plan's
-// remaining moves if it can. Starting afresh could lose a train, since one that only happens to
-// stand at a stop would be taken as ready.
+// remaining moves if it can. Starting afresh could lose a train, since another may take the room
+// that it needs, as one does that only happens to stand at a stop.
 pub fn Shift.next_plan(self, names: [Name] = []) -> Plan {
   claim if succeeds {
     every name in names { @yard.find_track(name) is not none }
@@ -206,14 +208,28 @@ pub fn Shift.next_plan(self, names: [Name] = []) -> Plan {
   }
 
   keep_off = @yard.find_tracks(names) else fail Refusal.unknown_track
-  work = @work else return planner.make_plan(@yard, @trains, [], keep_off)
+  ahead = @trains_ahead()
+  work = @work else return planner.make_plan(@yard, @trains, ahead, [], keep_off)
   if not keep_off.any(track => @has_move_left_on(track)) {
-    return planner.make_plan(@yard, @trains, work.plan.moves[work.done..], keep_off)
+    return planner.make_plan(@yard, @trains, ahead, work.plan.moves[work.done..], keep_off)
   }
 
-  afresh = planner.make_plan(@yard, @trains, [], keep_off)
+  afresh = planner.make_plan(@yard, @trains, ahead, [], keep_off)
   if not @is_set_back_by(afresh) { return afresh }
-  planner.make_plan(@yard, @trains, @moves_for_planned_trains(keep_off), keep_off)
+  planner.make_plan(@yard, @trains, ahead, @moves_for_planned_trains(keep_off), keep_off)
+}
+
+// Marks the trains that get their tracks and wagons first in a new plan. Their order doesn't
+// matter, since no two of them clash.
+fn Shift.trains_ahead(self) -> List<Bool> {
+  claim result.size == @trains.size
+  claim every at, is_ahead in result { is_ahead == @goes_first(at) }
+
+  @standings().map(standing => match standing.status {
+    :ready => true
+    :waiting => @work is not none
+    :no_plan => false
+  })
 }
 
 // Assembles just the trains that have a plan, so that no other takes their tracks, wagons or room.
@@ -224,7 +240,7 @@ fn Shift.moves_for_planned_trains(self, keep_off: [Size]) -> List<Move> {
     if standing.status is :waiting { waiting.push(@trains[at].name) }
   }
 
-  plan = planner.make_plan(@yard, planned, [], keep_off, may_disturb: waiting)
+  plan = planner.make_plan(@yard, planned, keep_off: keep_off, may_disturb: waiting)
   for at, train in plan.trains {
     if plan.problems[at].first() is some(problem) {
       fail WouldLosePlan { train: train.name, problem: problem.kind }
@@ -258,6 +274,28 @@ fn Shift.is_set_back_by(self, plan: Plan) -> Bool {
   false
 }
 
+// Whether `plan` has a train whose track or wagon should go to another. The planner makes no such
+// plan, but a train that it put ahead may have lost its place since.
+fn Shift.is_out_of_turn(self, plan: Plan) -> Bool {
+  require plan.trains == @trains
+  claim result == any at, problems in check_in_turn(@trains, @yard, @trains_ahead()) {
+    plan.problems[at].is_empty() and not problems.is_empty()
+  }
+
+  claim result or @is_fair(plan)
+
+  checked = check_in_turn(@trains, @yard, @trains_ahead())
+  prove every at, problems in checked {
+    if @is_unrivaled(at) { problems.is_empty() }
+  }
+
+  for at, problems in checked {
+    if plan.problems[at].is_empty() and not problems.is_empty() { return true }
+  }
+
+  false
+}
+
 // Makes this the latest plan.
 pub fn Shift.propose(edit self, id: Str, take plan: Plan) {
   claim @yard == old @yard and @revision == old @revision and @trains == old @trains
@@ -266,7 +304,8 @@ pub fn Shift.propose(edit self, id: Str, take plan: Plan) {
       and (old plan).start == @yard
       and (old plan).traffic.is_empty()
       and (old plan).trains == @trains
-      and not (old self).is_set_back_by(old plan))
+      and not (old self).is_set_back_by(old plan)
+      and not (old self).is_out_of_turn(old plan))
   claim if succeeds {
     @work is some(work) and work.id == id and work.plan == old plan and work.stage is :proposed
   } else {
@@ -276,6 +315,15 @@ pub fn Shift.propose(edit self, id: Str, take plan: Plan) {
   if @is_crew_at_work() { fail Refusal.crew_at_work }
   if plan.start != @yard or not plan.traffic.is_empty() { fail Refusal.plan_outdated }
   if plan.trains != @trains or @is_set_back_by(plan) { fail Refusal.plan_outdated }
+  if @is_out_of_turn(plan) { fail Refusal.plan_outdated }
+
+  // The ready trains stay ready.
+  prove every at, standing in @standings() {
+    if standing.status is :ready {
+      plan.problems[at].is_empty() and plan.leaves_alone(@trains[at], 0)
+    }
+  }
+
   @work = Work { id, plan }
 }
 

@@ -336,7 +336,7 @@ fn Shift.take_step(edit self, edit rng: random.Rng) {
       1 | 2 => @propose("p", @next_plan([track]))
       3 | 4 => {
         @accept("p")
-        @report("p", 1 + rng.below(3), still_working: false)
+        @report("p", min(1 + rng.below(3), @work_named("p").plan.moves.size), still_working: false)
       }
       5 | 6 => @arrive(track, [wagon])
       else => _ = @depart("T{rng.below(5)}")

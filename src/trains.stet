@@ -96,11 +96,10 @@ pub fn still_reported(before: [Problem], take left: List<Problem>) -> List<Probl
   left
 }
 
-// A train's place in the queue for tracks and wagons. Those that already stand complete come first,
+// A train's place in the queue for tracks and wagons. Those that are marked in `ahead` come first,
 // and otherwise they're in the list's order.
-spec fn place_of(trains: [Train], at: Int, yard: Yard) -> Int {
-  is_standing = trains.get(at) is some(train) and stands_at(train, yard, yard.position())
-  if is_standing { at } else { trains.size + at }
+spec fn place_of(trains: [Train], at: Int, ahead: [Bool]) -> Int {
+  if ahead.get(at) == true { at } else { trains.size + at }
 }
 
 // One of the trains that come before `place` in that queue has no problems, and clashes with this.
@@ -108,37 +107,40 @@ spec fn Train.loses_to(
   self,
   trains: [Train],
   problems: [List<Problem>],
-  yard: Yard,
+  ahead: [Bool],
   place: Int,
 ) -> Bool {
   any at, other in trains {
-    place_of(trains, at, yard) < place and problems.get(at)?.size == 0 and @clashes_with(other)
+    place_of(trains, at, ahead) < place and problems.get(at)?.size == 0 and @clashes_with(other)
   }
 }
 
 // Each train that comes before `place` has no problems just when it suits the yard, and loses
 // nothing to one ahead of it.
-spec fn are_checked(trains: [Train], problems: [List<Problem>], yard: Yard, place: Int) -> Bool {
+spec fn are_checked(
+  trains: [Train],
+  problems: [List<Problem>],
+  yard: Yard,
+  ahead: [Bool],
+  place: Int,
+) -> Bool {
   problems.size == trains.size and every at, train in trains {
-    own_place = place_of(trains, at, yard)
-    passes = train.suits(yard) and not train.loses_to(trains, problems, yard, own_place)
+    own_place = place_of(trains, at, ahead)
+    passes = train.suits(yard) and not train.loses_to(trains, problems, ahead, own_place)
     if own_place < place { problems[at].is_empty() == passes }
   }
 }
 
-// Returns each train's problems.
+// Returns each train's problems when there's no plan, so that those which stand complete go first.
 pub fn check_trains(trains: [Train], yard: Yard) -> List<List<Problem>> {
   claim result.size == trains.size
-  claim are_checked(trains, result, yard, 2 * trains.size)
-
-  // A train that passes names only what's in the yard, and shares no track or wagon with another.
-  claim every at, train in trains {
-    if result[at].is_empty() {
-      train.suits(yard) and every other in 0..at {
-        if result[other].is_empty() { not train.clashes_with(trains[other]) }
-      }
-    }
-  }
+  claim are_checked(
+    trains,
+    result,
+    yard,
+    trains.map(train => train.stands_in(yard)),
+    2 * trains.size,
+  )
 
   // A train that stands complete passes, unless the list has an earlier copy of it.
   claim every at, train in trains {
@@ -154,19 +156,37 @@ pub fn check_trains(trains: [Train], yard: Yard) -> List<List<Problem>> {
     }
   }
 
+  check_in_turn(trains, yard, trains.map(train => train.stands_in(yard)))
+}
+
+// Returns each train's problems. Those that are marked in `ahead` get their tracks and wagons
+// first.
+pub fn check_in_turn(trains: [Train], yard: Yard, ahead: [Bool]) -> List<List<Problem>> {
+  claim result.size == trains.size
+  claim are_checked(trains, result, yard, ahead, 2 * trains.size)
+
+  // A train that passes names only what's in the yard, and shares no track or wagon with another.
+  claim every at, train in trains {
+    if result[at].is_empty() {
+      train.suits(yard) and every other in 0..at {
+        if result[other].is_empty() { not train.clashes_with(trains[other]) }
+      }
+    }
+  }
+
   var bookings = Bookings.new(yard), problems = List.filled(trains.size, List<Problem>())
-  for round, is_standing in [true, false] {
-    invariant are_checked(trains, problems, yard, round * trains.size)
+  for round, is_ahead in [true, false] {
+    invariant are_checked(trains, problems, yard, ahead, round * trains.size)
 
     for at, train in trains {
       spec place = round * trains.size + at
 
-      invariant are_checked(trains, problems, yard, place)
+      invariant are_checked(trains, problems, yard, ahead, place)
       invariant every each in trains {
-        bookings.has_part_of(each) == each.loses_to(trains, problems, yard, place)
+        bookings.has_part_of(each) == each.loses_to(trains, problems, ahead, place)
       }
 
-      if train.stands_in(yard) != is_standing { continue }
+      if (ahead.get(at) == true) != is_ahead { continue }
       problems[at] = bookings.problems_of(train, yard)
       if problems[at].is_empty() { bookings.add(train) }
     }

@@ -1,7 +1,7 @@
 // Finds the moves that assemble the wanted trains. Nothing in this folder is trusted, since
 // `Plan.new` replays what it proposes.
 import ../plan { Draft, Plan }
-import ../trains { Problem, ProblemKind, Train, check_trains }
+import ../trains { Problem, ProblemKind, Train, check_in_turn }
 import ../yard { Move, Name, Yard }
 import ./digging
 import ./search
@@ -10,12 +10,15 @@ import ./sketch { Goal, Siding, Sketch, Turn, unwanted }
 // Once a plan is this long, the trains that remain have to wait for the next.
 const max_moves = 50_000
 
-// The plan begins with `first_moves`, which have to be legal. It keeps the trains that they leave
-// standing, and goes on to assemble the others. No move, even of those, may use a track in
-// `keep_off`. The trains in `may_disturb` may lend their tracks, even if they stand complete.
+// The trains that are marked in `ahead` get their tracks and wagons first, and then the rest in the
+// list's order. The plan begins with `first_moves`, which have to be legal. Of the trains that got
+// theirs, it keeps those that are then standing, and goes on to assemble the others. No move, even
+// of the first, may use a track in `keep_off`. The trains in `may_disturb` may lend their tracks,
+// even if they stand complete.
 pub fn make_plan(
   start: Yard,
   trains: [Train],
+  ahead: [Bool] = [],
   first_moves: [Move] = [],
   keep_off: [Size] = [],
   may_disturb: [Name] = [],
@@ -23,7 +26,7 @@ pub fn make_plan(
   claim result.start == start and result.trains == trains and result.keep_off == keep_off
 
   yard = start.after(first_moves) catch fault { panic("a first move can't be made: {fault}") }
-  var problems = check_trains(trains, yard)
+  var problems = check_in_turn(trains, start, ahead)
   report_kept_off(edit problems, yard, trains, keep_off)
   (so_far, goals) = sketch_of(yard, trains, problems, keep_off, may_disturb)
   var planner = Planner { sketch: Sketch { ..so_far, moves: first_moves } }

@@ -1,5 +1,6 @@
 import random
 import ../helpers { Day, Few, picture, pull, push, train, uneven_day, yard_of }
+import ../trains { check_trains }
 import ../yard { Layout, Locomotive, Move, Track }
 
 fn kinds(plan: Plan) -> List<List<ProblemKind>> {
@@ -208,7 +209,7 @@ test "any yard and list gets a plan, which spares the trains that are ready" (
 ) {
   set_time_limit(120s)
   Day { yard, trains } = uneven_day(seed, capacities)
-  plan = make_plan(yard, trains)
+  plan = make_plan(yard, trains, ahead: trains.map(train => train.stands_in(yard)))
   for at, problems in check_trains(trains, yard) {
     if problems.is_empty() and trains[at].stands_in(yard) { expect plan.ready_after(at) == 0 }
     is_ready = plan.is_ready(at, plan.moves.size) and plan.trains[at].stands_in(end_of(plan))
