@@ -47,6 +47,54 @@ test "someone who is removed loses their access at once" with scenarios {
   })
 }
 
+fn start_with_admin(name: Str) {
+  start(["ADMIN_NAME={name}", "ADMIN_PASSWORD={name} password"])
+}
+
+data ShownPerson { id: Text, name: Text, job: Text }
+data ShownPeople is Json { people: List<ShownPerson> }
+
+fn people_seen_by(admin: TestClient) -> List<ShownPerson> {
+  json.decode<ShownPeople>(admin.get("/people").body).people
+}
+
+fn address_of(name: Str, admin: TestClient) -> Text {
+  people = people_seen_by(admin)
+  "/people/{people.first_where(person => person.name == name)?.id else panic("{name} isn't listed")}"
+}
+
+fn can_log_in(name: Str) -> Bool {
+  anonymous().post("/login", "name={name}&password={name}+password", :form).status() == 200
+}
+
+test "a later admin shuts out the first for good, and the people whom they added stay"
+    with scenarios {
+  scenarios.run(main, settings: ["ADMIN_NAME=first", "ADMIN_PASSWORD=first password"], () => {
+    first = log_in("first")
+    expect add_person(first, "dora", "dispatcher").status() == 201
+    dora = log_in("dora")
+
+    start_with_admin("second")
+    second = log_in("second")
+    expect people_seen_by(second).map(person => "{person.name} {person.job}")
+      == ["first admin", "dora dispatcher", "second admin"]
+    for admin in [first, second] {
+      expect refusal_in(admin.delete(address_of("second", admin))) == "403 outranked"
+    }
+
+    expect second.delete(address_of("first", second)).status() == 204
+    expect first.get("/people").status() == 401 and not can_log_in("first")
+    start_with_admin("first")
+    expect first.get("/yard").status() == 401 and not can_log_in("first")
+
+    expect dora.put("/yard", yard_body(0, [(1, "a")])).status() == 200
+    expect add_person(second, "frank", "foreman").status() == 201
+    expect add_person(second, "eve", "admin").status() == 400
+    expect refusal_in(second.put("/yard", yard_body(1, []))) == "403 not_your_job"
+    expect people_seen_by(second).map(person => person.name) == ["dora", "second", "frank"]
+  })
+}
+
 test "a person can replace the password that the admin gave them" with scenarios {
   with_server(() => {
     crew = hire("chris", "crew")
