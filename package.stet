@@ -7,5 +7,7 @@ limits src/main.stet
   // `including` lets an operator link a subfolder to another disk, which they name in MORE_DATA.
   may edit ($DATA or data) including $MORE_DATA
   nobody may use saved_state.Tx.skip_proof
+  // An admin's role is their seniority. Nothing changes it, or gets around the library's check of it.
+  nobody may use members.set_role, members.allowed_by_app, members.as_self, members.delete_account
   // Wagons come and go only with an entry for the register.
   only src/register may use src/shift.Shift.arrive, src/shift.Shift.depart

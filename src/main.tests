@@ -1,5 +1,6 @@
 // These tests run the real server on a simulated network, disk and clock.
 import json { Json }
+import random
 import tasks
 import server/access_test { Customer }
 import server/request_search
@@ -92,6 +93,96 @@ test "a later admin shuts out the first for good, and the people whom they added
     expect add_person(second, "eve", "admin").status() == 400
     expect refusal_in(second.put("/yard", yard_body(1, []))) == "403 not_your_job"
     expect people_seen_by(second).map(person => person.name) == ["dora", "second", "frank"]
+  })
+}
+
+// Earlier builds added every admin with role 1.
+fn add_old_admins() {
+  with saved_state.Store = database.open() {
+    members.add_admin_from_env("ANN", "ANN_PASSWORD", database, role: 1)
+    members.add_admin_from_env("BO", "BO_PASSWORD", database, role: 1)
+  }
+}
+
+fn main_with_old_admins() -> u8 {
+  add_old_admins() catch _ { return 1 }
+  main()
+}
+
+// `added_at` is the step at which they were added.
+data Admin {
+  name: Text,
+  client: TestClient,
+  address: Text,
+  added_at: Int,
+  is_removed: Bool = false,
+}
+
+fn Admin.new(name: Str, added_at: Int) -> Admin {
+  client = log_in(name)
+  Admin { name, client, address: address_of(name, client), added_at }
+}
+
+test "however admins come and go, just a later one removes another, and for good" (seed: u64)
+    with scenarios {
+  set_time_limit(120s)
+  settings = ["ANN=ann", "ANN_PASSWORD=ann password", "BO=bo", "BO_PASSWORD=bo password"]
+  scenarios.run(main_with_old_admins, settings: settings, () => {
+    var rng = random.new(seed), admins: List<Admin> = [Admin("ann", 0), Admin("bo", 0)]
+    for step in 1..=12 {
+      if rng.below(2) == 0 {
+        name = ["ann", "cy", "di", "ed"][rng.below(4)]
+        start_with_admin(name)
+        if not admins.any(admin => admin.name == name) { admins.push(Admin(name, step)) }
+      }
+
+      (by, at) = (admins[rng.below(admins.size)], rng.below(admins.size))
+      status = by.client.delete(admins[at].address).status()
+      expect status
+        == if by.is_removed {
+          401
+        } else if admins[at].is_removed {
+          404
+        } else if admins[at].added_at < by.added_at {
+          204
+        } else {
+          403
+        }
+
+      if status == 204 { admins[at].is_removed = true }
+      remaining = admins.filter(admin => not admin.is_removed).map(admin => admin.name)
+      for admin in admins {
+        if admin.is_removed {
+          expect admin.client.get("/yard").status() == 401
+        } else {
+          expect people_seen_by(admin.client).map(person => person.name) == remaining
+        }
+      }
+    }
+
+    for admin in admins { expect can_log_in(admin.name) == not admin.is_removed }
+  })
+}
+
+test "an admin who acts as they're being removed can't stay, or add anyone afterward"
+    with scenarios {
+  with_server(() => {
+    first = log_in("admin")
+    start_with_admin("second")
+    second = log_in("second")
+    (first_address, second_address) = (address_of("admin", second), address_of("second", second))
+    replies = simulate(only: [], () => tasks.map_index(3, i => match i {
+      0 => add_person(first, "eve", "foreman")
+      1 => first.delete(second_address)
+      else => {
+        expect second.delete(first_address).status() == 204
+        second.get("/people")
+      }
+    }))
+
+    expect replies[1].status() is 401 | 403
+    expect second.get("/people").body == replies[2].body
+    expect can_log_in("eve") == (replies[0].status() == 201) and not can_log_in("admin")
   })
 }
 
