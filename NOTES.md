@@ -34,6 +34,7 @@
 16. No arrival makes a train ready that was shown with `wagon_taken`.
 17. A new plan never gives a wagon or a track to a later train ahead of an earlier one that passes the
     check, unless the later one was ready or had a plan.
+18. Only a later admin can remove an admin, and a removed one can do nothing.
 
 ## Other rules
 
@@ -82,4 +83,7 @@
   replaced. To call a plan off, the crew or a foreman reports its last completed move, which may be 0.
 - Repeating an acceptance of a plan that wasn't stopped, or the latest report, changes nothing. After
   a final report any other is refused, so a wrong one is put right by recording the yard.
-- Nobody joins by themselves. The admin chooses each first password, and has no job in the yard.
+- Nobody joins by themselves. An admin chooses each first password, and has no job in the yard.
+- `GET /people` lists everyone in the order that they were added.
+- The `role` in a login's reply is 0 for someone with a job, and 1 or more for an admin. A later
+  admin's is higher.

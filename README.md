@@ -51,6 +51,19 @@ call $frank POST /departures '{"train": "T1"}'  # refused until T1 is ready
 call $chris GET /register
 ```
 
+### Replacing an admin
+
+1. Restart with a new `ADMIN_NAME` and its `ADMIN_PASSWORD`. The name has to be one that nobody has,
+   and that no admin has had. Otherwise nobody is added, so a removed admin never comes back.
+2. Sign in as the new admin, and find the old one's id in `GET /people`.
+3. Send `DELETE /people/:id`, which ends the old one's sessions for good.
+4. Look through the rest of the list. The people whom the old admin added stay, with the passwords
+   that the admin chose unless they've changed them.
+
+An admin can remove any admin who was added before them. Removing oneself or a later one gets 403
+`outranked`. Admins who were added by a build that couldn't remove them count as added together, so
+they can't remove each other, but a new one can remove them all.
+
 ## Routes
 
 | Route | Who | What it does |
@@ -66,7 +79,7 @@ call $chris GET /register
 | `POST /departures` | dispatcher, foreman | Takes a ready `train` out of the yard, the list and the plan |
 | `POST /arrivals` | dispatcher, foreman | Puts new `wagons` at a `track`'s open end, unless a ready train or a crew at work has it, or a train would take another's wagon |
 | `GET /register` | anyone signed in | Shows the latest 500 arrivals and departures, oldest first |
-| `GET /people`, `POST /people`, `DELETE /people/:id` | admin | Lists, adds and removes people |
+| `GET /people`, `POST /people`, `DELETE /people/:id` | admin | Lists, adds and removes people. Admins are listed too, with the job `admin`, but can't be added here |
 | `POST /login`, `POST /logout`, `POST /password` | everyone | The last takes `old_password` and `new_password` |
 
 A refusal is `{"error": CODE, "message": …}`. A train's problems are `unknown_wagon`,
@@ -189,4 +202,6 @@ or the locomotive, 32 bytes to a name or a wagon's number, and 2 MB to a request
   compared with an exhaustive search in small yards. In others, the planner's limits can cause it too.
 - That the rest can be planned after every stop, and that a crew which keeps stopping gets there.
 - The routes, against a model of a crew that makes the moves it's shown, one wagon at a time.
+- That only a later admin removes an admin, and that a removed one can do nothing. The server library
+  checks that on every call, and package.stet lets no code change an admin's rank or skip the check.
 - Sign-in, requests that cross, and that a report, an arrival or a departure survives a crash.

@@ -1,6 +1,7 @@
 // Who may do what. Everyone who has an account works at the same yard, and may read all of it.
 
-// The admin has no job in the yard, and only adds and removes the people who do.
+// An admin has no job in the yard, and only adds and removes people. This is the first one's role,
+// and each later one's is higher.
 pub const admin_role = 1
 
 pub type Job = dispatcher | foreman | crew

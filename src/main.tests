@@ -40,11 +40,12 @@ test "only the admin adds people, and they outlast a crash" with scenarios {
 test "someone who is removed loses their access at once" with scenarios {
   with_server(() => {
     (admin, foreman) = (log_in("admin"), hire("frank", "foreman"))
-    address = "/people/{admin.get("/people").text_at("people.0.id")}"
+    address = address_of("frank", admin)
     expect foreman.get("/people").status() == 403 and foreman.delete(address).status() == 403
     expect admin.delete(address).status() == 204
     expect admin.delete(address).status() == 404
-    expect foreman.get("/yard").status() == 401 and admin.get("/people").int_at("people.size") == 0
+    expect foreman.get("/yard").status() == 401
+    expect people_seen_by(admin).map(person => person.name) == ["admin"]
   })
 }
 
