@@ -2,10 +2,7 @@
 
 ## Open questions about the spec
 
-1. **May `keep_off` take a train's plan away?** The ticket leaves out a train that needs a named
-   track, but rule 11 says that a train with a plan keeps one, even if nobody has accepted it. The
-   rule is kept: if the latest plan has a train, and no plan is found for it off the named tracks,
-   the request gets 409 `train_would_lose_plan`. To get that plan anyway, upload the list again first.
+None.
 
 ## Rules that must always hold
 
@@ -54,12 +51,16 @@
   that it assembled, which is then ready after a later one. It never borrows a ready train's track.
 - A plan ends with wagons on the locomotive only if there was no room for them at the start, so a
   train that would leave others nowhere to stand isn't planned.
-- A new plan begins with the latest one's remaining moves, and then tries the trains that it left
+- A new plan carries over the latest one's remaining moves, and then tries the trains that it left
   out, in the yard as those moves leave it. To plan afresh, upload the list again. A train that only
   happens to stand complete at a stop isn't ready, unless those moves are then given up and it passes
   the check.
+- If the next move is on the same track as the last carried-over one, the two become one move with
+  their net effect, or none if they cancel out. After a cancellation, the move before is the last, and
+  may change in the same way. None changes up to and including the last on a planned train's track.
 - A train that passes the check, and stands complete once the carried-over moves are made, is left
   standing. So its track isn't lent as room, even to an earlier train.
+- `keep_off` never takes a train's plan away, even one that nobody has accepted (rule 11).
 - If a remaining move uses a track in `keep_off`, all of them are given up, and the plan starts from
   the yard as it is. If that would lose a train its plan, those that have one are assembled first.
 - A train that passes the check, and stands complete on a track in `keep_off`, needs no move. So it's

@@ -4,7 +4,7 @@ An HTTP service for one port's yard of dead-end tracks. A dispatcher uploads the
 it checks their wagon numbers and plans the pulls and pushes that assemble them. A foreman inspects
 the yard after each move and accepts the plan. The crew reports its last completed move, which
 updates the yard, and the rest can be planned again. Trains leave and wagons arrive while the crew
-works, and each goes in a register. NOTES.md has the open questions and the rules.
+works, and each goes in a register. NOTES.md has the rules.
 
 ## Running it
 
@@ -71,7 +71,7 @@ they can't remove each other, but a new one can remove them all.
 | `GET /yard`, `GET /trains` | anyone signed in | Shows the yard, or each train as `ready`, `waiting` or `no_plan`, with its `problems` |
 | `PUT /yard` | dispatcher, foreman | Records the whole yard. `revision` is the one that you last read |
 | `PUT /trains` | dispatcher | Replaces the wanted trains, and checks them against the yard |
-| `POST /plans` | dispatcher, foreman | Plans from the yard as it is, beginning with the latest plan's remaining moves. An optional body names tracks to `keep_off` |
+| `POST /plans` | dispatcher, foreman | Plans from the yard as it is, carrying over the latest plan's remaining moves. An optional body names tracks to `keep_off` |
 | `GET /plans/latest`, `GET /plans/:id` | anyone signed in | Shows the moves, `keep_off`, and the `planned` and `unplanned` trains |
 | `GET /plans/:id/moves/:number` | anyone signed in | Shows a move's wagons and the yard after it. 0 is the start |
 | `POST /plans/:id/accept` | foreman | Hands the plan to the crew |
@@ -86,6 +86,12 @@ A refusal is `{"error": CODE, "message": …}`. A train's problems are `unknown_
 `wagon_listed_twice`, `wagon_taken`, `unknown_track`, `longer_than_track`, `track_taken`,
 `track_kept_off`, `no_room_for_other_wagons`, `no_moves_found`, `plan_too_long` and
 `not_planned_yet`.
+
+A new plan begins with the latest one's remaining moves, but the last of them may change. If the next
+move is on the same track, the two become one move with their net effect, or none if they cancel out.
+After a cancellation, the move before is the last, and may change in the same way. So a remaining
+"push 1 to Inbound" can become "pull 1 from Spur, push 2 to Inbound". Nothing changes up to and
+including the last move on a planned train's track. Always work from the new plan's own moves.
 
 In a new plan, if two trains pass the check against the yard and want one wagon or track, a ready one
 keeps it, then one that the latest plan has planned, and otherwise the earlier in the list. Merely
@@ -109,6 +115,14 @@ train that has that wagon. Use another track, or correct the list.
 
 The limits are 200 tracks, 10,000 wagons and 200 trains, 500 wagons to a track, a train, an arrival
 or the locomotive, 32 bytes to a name or a wagon's number, and 2 MB to a request.
+
+### Take care
+
+- **A train with `track_kept_off` still holds its track and its wagons** against later trains, though
+  it has no plan. To free them, take it off the list or move it down.
+- **Uploading the list or recording the yard judges the trains afresh.** After a stop, one that
+  happens to stand complete is then ready, which can cost another its wagons or its plan.
+- **In a tight yard, a plan can be many times longer than it need be.**
 
 ## What's proved, and what isn't
 

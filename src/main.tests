@@ -1108,6 +1108,16 @@ test "a train that has a plan keeps its wagon against an earlier one" with scena
   })
 }
 
+test "the last remaining move is left out if the next would only undo it" with scenarios {
+  with_server(() => {
+    team = start_parking_day(t1_on_quay + "," + listed("T2", "900 201", "Inbound"))
+    team.work(last_move: 2)
+    expect moves_in(team.crew.get("/plans/latest")) == parking_moves
+    expect arrive(team.foreman, "Spur", "201").status() == 201
+    expect moves_in(team.dispatcher.post("/plans", "")) == "pull 1 Spur, push 2 Inbound"
+  })
+}
+
 data ShownMove { direction: Text, track: Text, count: Int }
 data ShownTrain { name: Text }
 data ShownPlan is Json { id: Text, moves: List<ShownMove>, planned: List<ShownTrain> }

@@ -408,3 +408,19 @@ test "among rivals, a new plan puts ready trains first, then planned ones, then 
       == deal_out(shift)
   }
 }
+
+test "a new plan keeps the remaining moves, up to the last on a planned train's track" (seed: u64) {
+  set_time_limit(120s)
+  var rng = random.new(seed)
+  var shift = rival_day(edit rng)
+  for _ in 0..20 {
+    shift.take_step(edit rng)
+    work = shift.work else continue
+    next = shift.next_plan()
+    for at in 0..shift.trains.size {
+      last = work.plan.ready_after(at) else continue
+      kept = work.plan.moves[work.done..max(last, work.done)]
+      expect next.moves[..kept.size] == kept and next.ready_after(at) == kept.size
+    }
+  }
+}

@@ -11,10 +11,11 @@ import ./sketch { Goal, Siding, Sketch, Turn, unwanted }
 const max_moves = 50_000
 
 // The trains that are marked in `ahead` get their tracks and wagons first, and then the rest in the
-// list's order. The plan begins with `first_moves`, which have to be legal. Of the trains that got
-// theirs, it keeps those that are then standing, and goes on to assemble the others. No move, even
-// of the first, may use a track in `keep_off`. The trains in `may_disturb` may lend their tracks,
-// even if they stand complete.
+// list's order. Those in `may_disturb` may lend their tracks, even if they stand complete.
+//
+// The plan begins with `first_moves`, which have to be legal, though the last may merge with those
+// that follow. It keeps the trains that pass the check and are then standing, and goes on to
+// assemble the others. No move, even of the first, may use a track in `keep_off`.
 pub fn make_plan(
   start: Yard,
   trains: [Train],

@@ -46,6 +46,19 @@ test "a train isn't planned if it would leave a wagon nowhere to stand" {
   expect kinds(plan) == [[], [:no_room_for_other_wagons]]
 }
 
+fn moves(listed: [Move]) -> List<Move> { copy listed }
+
+test "the last carried-over move merges with the next on its track, and so on back" {
+  yard = yard_of(3, [(3, "abc"), (3, ""), (3, "")])
+  first_moves: List<Move> = [pull(0, 2), push(1, 2)]
+  (wanted, expected) = each(
+    (train(2, "c"), moves([pull(0, 2), push(1, 2), pull(0, 1), push(2, 1)])),
+    (train(1, "b"), moves([pull(0, 2), push(1, 1), push(2, 1)])),
+    (train(1, "abc"), moves([pull(0, 3), push(1, 3)])),
+  )
+  expect make_plan(yard, [wanted], first_moves: first_moves).moves == expected
+}
+
 test "a yard with no locomotive gets no moves" {
   expect kinds(make_plan(yard_of(0, [(1, "a"), (1, "")]), [train(1, "a")])) == [[:no_moves_found]]
   expect make_plan(Yard.empty(), []).moves == []
