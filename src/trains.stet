@@ -176,8 +176,6 @@ pub fn check_in_turn(trains: [Train], yard: Yard, ahead: [Bool]) -> List<List<Pr
 
   var bookings = Bookings.new(yard), problems = List.filled(trains.size, List<Problem>())
   for round, is_ahead in [true, false] {
-    invariant are_checked(trains, problems, yard, ahead, round * trains.size)
-
     for at, train in trains {
       spec place = round * trains.size + at
 

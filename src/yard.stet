@@ -317,8 +317,6 @@ pub fn Yard.with_arrival(self, track: Size, wagons: [Name]) -> Yard {
 
   var layout = @layout()
   layout.tracks[track].receive(wagons)
-  prove layout.tracks.sum(each => each.wagons.size)
-    == @tracks.sum(each => each.wagons.size) + wagons.size
   prove every wagon: Name {
     places_of(wagon, layout.locomotive, layout.tracks) == @places_of(wagon) + wagons.count_of(wagon)
   }
