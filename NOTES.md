@@ -76,7 +76,7 @@ None.
   and its id then gets 404.
 - A plan that's being made when wagons arrive or leave is refused with 409 `plan_outdated`. Of two
   that are made at once the later wins, but it's refused too if it lacks a train that the other has.
-  So is one that put a train first for having a plan, if the list or the yard was sent again meanwhile.
+  So is one in which a train won by having a plan, if the list or the yard was sent again meanwhile.
 - A name or a number that's blank or too long gets 400 `bad_request`, in an arrival, a departure or
   `keep_off` too. Of several wagons that an arrival lists twice, the refusal names the first.
 - A report ends the crew's job, unless it says `still_working`.

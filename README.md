@@ -199,11 +199,11 @@ or the locomotive, 32 bytes to a name or a wagon's number, and 2 MB to a request
   latest plan has. And it's refused if it has a train that fails the list's check, with the ready and
   the planned trains checked first.
 - It's proved, given those checks, that a train which wasn't ready or planned gets no wagon or track
-  that an earlier one wants, if that one suits the yard and has no rival ahead of it. That the earlier
-  one is then planned, if it can be, is only tested.
-- It's also proved that no two ready trains share a track or a wagon, and that until
-  it leaves or the yard or the list is replaced, a ready train stays ready. A planned train keeps a
-  plan for just as long, unless an arrival drops the plan.
+  that an earlier one wants, if that one would pass the check alone and has no rival ahead of it. That
+  the earlier one is then planned, if it can be, is only tested.
+- It's also proved that no two ready trains share a track or a wagon, and that until it leaves or the
+  yard or the list is replaced, a ready train stays ready. A planned train keeps a plan for just as
+  long, unless an arrival drops the plan.
 
 **Only tested**
 - That the planner finds a plan, that it passes the checks, and that it leaves the locomotive empty.
@@ -215,6 +215,7 @@ or the locomotive, 32 bytes to a name or a wagon's number, and 2 MB to a request
 - That `train_would_lose_plan` is given only when the planned trains need a named track. That's
   compared with an exhaustive search in small yards. In others, the planner's limits can cause it too.
 - That the rest can be planned after every stop, and that a crew which keeps stopping gets there.
+- How a new plan's last carried-over moves change, and that the earlier ones don't.
 - The routes, against a model of a crew that makes the moves it's shown, one wagon at a time.
 - That only a later admin removes an admin, and that a removed one can do nothing. The server library
   checks that on every call, and package.stet lets no code change an admin's rank or skip the check.

@@ -142,6 +142,15 @@ pub fn check_trains(trains: [Train], yard: Yard) -> List<List<Problem>> {
     2 * trains.size,
   )
 
+  // A train that passes names only what's in the yard, and shares no track or wagon with another.
+  claim every at, train in trains {
+    if result[at].is_empty() {
+      train.suits(yard) and every other in 0..at {
+        if result[other].is_empty() { not train.clashes_with(trains[other]) }
+      }
+    }
+  }
+
   // A train that stands complete passes, unless the list has an earlier copy of it.
   claim every at, train in trains {
     if train.stands_in(yard) and not train.is_copy_of_any(trains[..at]) { result[at].is_empty() }
