@@ -10,28 +10,26 @@ None.
 2. No move takes a wagon from behind another.
 3. Every wagon is in exactly one place after each move.
 4. A train for which no plan was found is reported, and is never shown as ready.
-5. A train that's shown as ready stands complete on its track, and the plan won't touch it again.
-6. Moves change the yard only as far as the crew reported them, and never twice.
-7. A crew works only from a plan that a foreman accepted, for the yard as it really is.
-8. A train that's ready stays ready, whatever else arrives or leaves, until it leaves or the yard or
-   the list is replaced. No two ready trains share a track or a wagon.
+5. A ready train stands complete on its track, and shares no track or wagon with another ready one.
+   It stays ready, and no plan touches it, until it leaves or the yard or the list is replaced.
+6. A train that has a plan keeps one, wherever the crew stops, until it leaves, the yard or the list
+   is replaced, or an arrival drops the plan. Only one on a remaining move's track does that, and
+   never under a crew at work.
+7. A crew works only from a plan that a foreman accepted, for the yard as it really is. No arrival or
+   departure makes a kept plan's remaining move illegal, or changes which wagons it moves.
+8. Moves change the yard only as far as the crew reported them, and never twice.
 9. The yard's revision goes up whenever it changes, so a stale `PUT /yard` can't undo a report, an
    arrival or a departure.
-10. Each change is made by someone whose job it is.
-11. A train that has a plan keeps one, wherever the crew stops, until it leaves, the yard or the list
-    is replaced, or an arrival drops the plan. Only one on a remaining move's track does that, and
-    never under a crew at work.
-12. Unless the whole yard is recorded, wagons enter only by a registered arrival, and leave only by a
+10. Unless the whole yard is recorded, wagons enter only by a registered arrival, and leave only by a
     ready train's registered departure. No report, new or repeated, brings back one that has left or
     loses one that has arrived.
-13. No arrival or departure makes a kept plan's remaining move illegal, or changes which wagons it
-    moves.
-14. An entry in the register is never changed or lost.
-15. No move of a plan uses a track that it shows in `keep_off`.
-16. No arrival makes a train ready that was shown with `wagon_taken`.
-17. A new plan never gives a wagon or a track to a later train ahead of an earlier one that passes the
+11. An entry in the register is never changed or lost.
+12. No move of a plan uses a track that it shows in `keep_off`.
+13. No arrival makes a train ready that was shown with `wagon_taken`.
+14. A new plan never gives a wagon or a track to a later train ahead of an earlier one that passes the
     check, unless the later one was ready or had a plan.
-18. Only a later admin can remove an admin, and a removed one can do nothing.
+15. Each change is made by someone whose job it is.
+16. Only a later admin can remove an admin, and a removed one can do nothing.
 
 ## Other rules
 
@@ -41,12 +39,12 @@ None.
 - Wagon numbers and names are compared exactly, so "101" and "101 " are two wagons.
 - Recording the whole yard is for corrections, and isn't registered. A wagon that's left out is gone,
   so a locomotive or a track that's sent with no `wagons` is emptied.
-- A list is taken even if some of its trains don't match the yard, since their wagons may yet arrive.
-  Two trains with one name have the whole list refused.
+- A train that doesn't match the yard stays on the list, as `no_plan`, since its wagons may yet arrive.
+  That holds whether the list or the yard came last. Two trains with one name have the whole list
+  refused.
 - A train that passes the check keeps its wagons and its track, even when no moves are found for it.
   One that loses any of them to a rival doesn't pass, so it keeps none of them from later trains.
 - A second train for the same track is planned once the first has left or is off the list.
-- A train whose wagons a recorded yard leaves out stays on the list, as `no_plan` with unknown wagons.
 - Trains are assembled in the list's order, but in a tight yard a plan may borrow the track of one
   that it assembled, which is then ready after a later one. It never borrows a ready train's track.
 - A plan ends with wagons on the locomotive only if there was no room for them at the start, so a
@@ -55,24 +53,23 @@ None.
   out, in the yard as those moves leave it. To plan afresh, upload the list again. A train that only
   happens to stand complete at a stop isn't ready, unless those moves are then given up and it passes
   the check.
-- If the next move is on the same track as the last carried-over one, the two become one move with
-  their net effect, or none if they cancel out. After a cancellation, the move before is the last, and
-  may change in the same way. None changes up to and including the last on a planned train's track.
 - A train that passes the check, and stands complete once the carried-over moves are made, is left
   standing. So its track isn't lent as room, even to an earlier train.
-- `keep_off` never takes a train's plan away, even one that nobody has accepted (rule 11).
 - If a remaining move uses a track in `keep_off`, all of them are given up, and the plan starts from
   the yard as it is. If that would lose a train its plan, those that have one are assembled first.
 - A train that passes the check, and stands complete on a track in `keep_off`, needs no move. So it's
   planned and ready.
 - `POST /plans` refuses a body of the wrong form first, as one with an unknown field is. Then come
   `not_your_job`, `crew_at_work`, `unknown_track` and `train_would_lose_plan`.
-- A departure adds no problem to a left-out train. So one that's listed ahead of the train that took
-  its wagon doesn't report that wagon as unknown until the next plan.
+- Under a kept plan, a departure changes only the problems that name its train: `wagon_taken` becomes
+  `unknown_wagon` at once, and `track_taken` goes. A left-out train that wants a departed wagon, but
+  had no `wagon_taken` for it, doesn't report it as unknown while that plan is kept. That happens if
+  it was checked first, as when it's listed earlier and the other was neither ready nor planned when
+  the plan was made.
 - The planner stops digging for a train after 5,000 moves, and starts no more trains once a plan has
   50,000, counting those that it carries over.
 - A train list has no revision, so of two uploads the later wins.
-- Only the latest plan is kept. A new plan, yard or train list drops it, as may an arrival (rule 11),
+- Only the latest plan is kept. A new plan, yard or train list drops it, as may an arrival (rule 6),
   and its id then gets 404.
 - A plan that's being made when wagons arrive or leave is refused with 409 `plan_outdated`. Of two
   that are made at once the later wins, but it's refused too if it lacks a train that the other has.

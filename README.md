@@ -99,8 +99,8 @@ standing complete, now or after the carried-over moves, puts no train ahead.
 
 A plan makes no move on a track in its `keep_off`, and doesn't count that track's room. If one of the
 latest plan's remaining moves is there, it starts afresh. A train that needs such a track is left out
-with `track_kept_off`. But a train that has a plan never loses it this way, for whatever reason: the
-request gets 409 `train_would_lose_plan`, which names the train. To plan without it, upload the list
+with `track_kept_off`. But a train never loses its plan this way, even one that nobody has accepted:
+the request gets 409 `train_would_lose_plan`, which names the train. To plan without it, upload the list
 again first. The next request names its own tracks.
 
 An arrival or a departure keeps the latest plan, and shows in it from the last reported move on. But
