@@ -17,17 +17,30 @@ import ./state { database }
 import ./train_routes
 import ./yard_routes
 
+// For a request that lists wagons or tracks. The largest yard takes about 400 KB to write down.
+const max_list_body = 2_000_000
+
+// A request gets 250 ms by default. Planning the largest day takes seconds, and what replays or
+// updates such a plan comes near that default: a departure that changes 100,000 problems takes 0.18
+// s.
+const max_plan_cpu = 30s
+
 fn add_routes(edit router: http.Router<Text>) {
   accounts.add_routes(edit router)
-
-  // The largest yard takes about 400 KB to write down.
-  router.with(http.Options { max_body: 2_000_000 }, group => {
+  router.with(http.Options { max_body: max_list_body }, group => {
     yard_routes.add_routes(edit group)
     train_routes.add_routes(edit group)
-    group.with(http.Options { cpu: 30s }, slow => register_routes.add_routes(edit slow))
   })
 
-  router.with(http.Options { cpu: 30s }, group => plan_routes.add_routes(edit group))
+  router.with(http.Options { max_body: max_list_body, cpu: max_plan_cpu }, group => {
+    register_routes.add_routes(edit group)
+    plan_routes.add_new_plan_route(edit group)
+  })
+
+  router.with(
+    http.Options { cpu: max_plan_cpu },
+    group => plan_routes.add_kept_plan_routes(edit group),
+  )
   router.health("/healthz", () => true)
 }
 

@@ -10,8 +10,9 @@ import ./state { database }
 import ./trains { Problem }
 import ./yard { Direction, Layout, Locomotive, Name, Track, carried, replayed }
 
-pub fn add_routes(edit router: http.Router<Text>) {
-  router.with(http.Options { max_body: 2_000_000 }, group => group.write("POST /plans", create))
+pub fn add_new_plan_route(edit router: http.Router<Text>) { router.write("POST /plans", create) }
+
+pub fn add_kept_plan_routes(edit router: http.Router<Text>) {
   router.read("GET /plans/latest", show_latest)
   router.read("GET /plans/:id", show)
   router.read("GET /plans/:id/moves/:number", show_move)

@@ -38,33 +38,35 @@ pub fn error_for(refusal: Refusal) -> error.Error {
 data ErrorBody is Json { error: Text, message: Text }
 
 // An error.Error's message is logged, and so can't name what the client sent. This one isn't.
-fn bad_request(code: Str, message: Str) -> Response {
-  http.json(400, json.encode(ErrorBody { error: code, message }))
+fn unlogged_error(status: u16, code: Str, message: Str) -> Response {
+  http.json(status, json.encode(ErrorBody { error: code, message }))
 }
 
 pub fn bad_layout(fault: BadLayout) -> Response {
   match fault {
     :too_many_tracks =>
-      bad_request("too_many_tracks", "A yard has at most {yard.max_tracks} tracks.")
+      unlogged_error(400, "too_many_tracks", "A yard has at most {yard.max_tracks} tracks.")
     :too_many_wagons =>
-      bad_request("too_many_wagons", "A yard has at most {yard.max_wagons} wagons.")
+      unlogged_error(400, "too_many_wagons", "A yard has at most {yard.max_wagons} wagons.")
     :locomotive_overloaded =>
-      bad_request("locomotive_overloaded", "The locomotive is over its limit.")
-    :track_overfull(name) => bad_request("track_overfull", "Track {name} is over its capacity.")
-    :track_listed_twice(name) => bad_request("track_listed_twice", "Track {name} is listed twice.")
+      unlogged_error(400, "locomotive_overloaded", "The locomotive is over its limit.")
+    :track_overfull(name) =>
+      unlogged_error(400, "track_overfull", "Track {name} is over its capacity.")
+    :track_listed_twice(name) =>
+      unlogged_error(400, "track_listed_twice", "Track {name} is listed twice.")
     :wagon_listed_twice(number) =>
-      bad_request("wagon_listed_twice", "Wagon {number} is in two places.")
+      unlogged_error(400, "wagon_listed_twice", "Wagon {number} is in two places.")
   }
 }
 
 pub fn would_lose_plan(lost: WouldLosePlan) -> Response {
   message = "Train {lost.train} has a plan, and would lose it with these tracks kept off "
     + "({lost.problem.name}). Name other tracks, or upload the train list again to plan afresh."
-  http.json(409, json.encode(ErrorBody { error: "train_would_lose_plan", message }))
+  unlogged_error(409, "train_would_lose_plan", message)
 }
 
 pub fn would_take_wagon(taken: WouldTakeWagon) -> Response {
   message = "Train {taken.train} would become ready with wagon {taken.wagon}, "
     + "which train {taken.taken_by} has. Use another track, or correct the train list."
-  http.json(409, json.encode(ErrorBody { error: "train_would_take_wagon", message }))
+  unlogged_error(409, "train_would_take_wagon", message)
 }
