@@ -5,9 +5,9 @@ import tasks
 import server/access_test { Customer }
 import server/request_search
 import server/scenarios { Reply, TestClient, anonymous, as_user, kill, start }
-import ./helpers { layout_of, picture, train, wagons }
+import ./helpers { layout_of, picture, wagons }
 import ./trains { Train }
-import ./yard { Layout, Name, Yard }
+import ./yard { Capacity, Layout, Locomotive, Name, Track, Yard }
 
 fn with_server(scene: fn()) {
   scenarios.run(main, settings: ["ADMIN_NAME=admin", "ADMIN_PASSWORD=admin password"], scene)
@@ -89,10 +89,10 @@ test "a later admin shuts out the first for good, and the people whom they added
     start_with_admin("first")
     expect first.get("/yard").status() == 401 and not can_log_in("first")
 
-    expect dora.put("/yard", yard_body(0, [(1, "a")])).status() == 200
+    expect record_yard(dora, 0, letter_yard([(1, "a")])).status() == 200
     expect add_person(second, "frank", "foreman").status() == 201
     expect add_person(second, "eve", "admin").status() == 400
-    expect refusal_in(second.put("/yard", yard_body(1, []))) == "403 not_your_job"
+    expect refusal_in(record_yard(second, 1, letter_yard([]))) == "403 not_your_job"
     expect people_seen_by(second).map(person => person.name) == ["dora", "second", "frank"]
   })
 }
@@ -212,13 +212,34 @@ fn hire_team() -> Team {
   }
 }
 
-fn yard_body(revision: Int, tracks: [(Int, Str)]) -> Text {
-  Layout { locomotive, tracks: listed } = layout_of(3, tracks)
-  json.object()
+// Wagons or tracks, separated by spaces.
+fn names(words: Str) -> List<Name> { words.words().map(word => Name(word)) }
+
+fn listed(name: Name, numbers: Str, track: Name) -> Train {
+  Train { name, track, wagons: names(numbers) }
+}
+
+// Its tracks are "0", "1" and so on, each wagon is a letter, and the locomotive moves 3.
+fn letter_yard(tracks: [(Int, Str)]) -> Layout { layout_of(3, tracks) }
+
+// Each track is its name, its capacity and its wagons.
+fn named_yard(limit: Capacity, tracks: [(Str, Int, Str)]) -> Layout {
+  Layout {
+    locomotive: Locomotive { limit },
+    tracks: tracks.map(((name, capacity, numbers)) => Track {
+      name,
+      capacity,
+      wagons: names(numbers),
+    }),
+  }
+}
+
+fn record_yard(by: TestClient, revision: Int, layout: Layout) -> Reply {
+  body = json.object()
     .put("revision", revision)
-    .put("locomotive", locomotive)
-    .put("tracks", listed)
-    .finish()
+    .put("locomotive", layout.locomotive)
+    .put("tracks", layout.tracks)
+  by.put("/yard", body.finish())
 }
 
 // Writes the yard in a reply as "locomotive: track|track".
@@ -229,8 +250,8 @@ test "the yard is recorded, read by everyone who works there, and outlasts a cra
     Team { dispatcher, crew, .. } = hire_team()
     expect crew.get("/yard").body
       == `{"revision":0,"locomotive":{"limit":0,"wagons":[]},"tracks":[]}`
-    expect crew.put("/yard", yard_body(0, [(3, "ab")])).status() == 403
-    expect dispatcher.put("/yard", yard_body(0, [(3, "ab"), (2, "c")])).int_at("revision") == 1
+    expect record_yard(crew, 0, letter_yard([(3, "ab")])).status() == 403
+    expect record_yard(dispatcher, 0, letter_yard([(3, "ab"), (2, "c")])).int_at("revision") == 1
 
     kill()
     start([])
@@ -243,13 +264,13 @@ test "the yard is recorded, read by everyone who works there, and outlasts a cra
 test "a yard that can't be real is refused, with the reason" with scenarios {
   with_server(() => {
     dispatcher = hire("dora", "dispatcher")
-    twice = dispatcher.put("/yard", yard_body(0, [(3, "ab"), (2, "b")]))
+    twice = record_yard(dispatcher, 0, letter_yard([(3, "ab"), (2, "b")]))
     expect twice.status() == 400 and twice.text_at("message") == "Wagon b is in two places."
-    expect dispatcher.put("/yard", yard_body(0, [(1, "ab")])).text_at("error") == "track_overfull"
+    expect record_yard(dispatcher, 0, letter_yard([(1, "ab")])).text_at("error") == "track_overfull"
     loaded = `{"revision":0,"locomotive":{"limit":1,"wagons":["a","b"]},"tracks":[]}`
     expect dispatcher.put("/yard", loaded).text_at("error") == "locomotive_overloaded"
-    many = yard_body(0, List.filled(201, (1, "")))
-    expect dispatcher.put("/yard", many).text_at("error") == "too_many_tracks"
+    many = letter_yard(List.filled(201, (1, "")))
+    expect record_yard(dispatcher, 0, many).text_at("error") == "too_many_tracks"
     expect dispatcher.get("/yard").int_at("revision") == 0
   })
 }
@@ -259,7 +280,7 @@ test "when two people record the same yard, the second is refused" with scenario
     team = hire_team()
     (people, contents) = ([team.dispatcher, team.foreman], ["ab", "cd"])
     statuses = simulate(only: [], () => tasks.map_index(2, i => {
-      people[i].put("/yard", yard_body(0, [(3, contents[i])])).status()
+      record_yard(people[i], 0, letter_yard([(3, contents[i])])).status()
     }))
 
     winner = statuses.find(200) else panic("both were refused")
@@ -267,7 +288,9 @@ test "when two people record the same yard, the second is refused" with scenario
   })
 }
 
-fn trains_body(trains: List<Train>) -> Text { json.object().put("trains", trains).finish() }
+fn list_trains(by: TestClient, trains: List<Train>) -> Reply {
+  by.put("/trains", json.object().put("trains", trains).finish())
+}
 
 fn statuses_in(reply: Reply) -> List<Text> {
   List.filled_by(reply.int_at("trains.size"), at => reply.text_at("trains.{at}.status"))
@@ -277,15 +300,15 @@ test "an uploaded list is checked against the yard, and again when the yard chan
     with scenarios {
   with_server(() => {
     Team { dispatcher, foreman, crew } = hire_team()
-    expect dispatcher.put("/yard", yard_body(0, [(3, "ab"), (3, "c"), (3, "")])).status() == 200
-    list = trains_body([train(0, "ba"), train(1, "c"), train(2, "x")])
-    expect foreman.put("/trains", list).status() == 403
+    expect record_yard(dispatcher, 0, letter_yard([(3, "ab"), (3, "c"), (3, "")])).status() == 200
+    list: List<Train> = [listed("ba", "b a", "0"), listed("c", "c", "1"), listed("x", "x", "2")]
+    expect list_trains(foreman, list).status() == 403
 
-    checked = dispatcher.put("/trains", list)
+    checked = list_trains(dispatcher, list)
     expect statuses_in(checked) == ["waiting", "ready", "no_plan"]
     expect checked.json_at("trains.2.problems") == `[{"kind":"unknown_wagon","wagon":"x"}]`
 
-    expect dispatcher.put("/yard", yard_body(1, [(3, "ab"), (3, "xc"), (3, "")])).status() == 200
+    expect record_yard(dispatcher, 1, letter_yard([(3, "ab"), (3, "xc"), (3, "")])).status() == 200
     expect statuses_in(crew.get("/trains")) == ["waiting", "waiting", "waiting"]
   })
 }
@@ -293,30 +316,31 @@ test "an uploaded list is checked against the yard, and again when the yard chan
 test "a malformed list is refused whole" with scenarios {
   with_server(() => {
     dispatcher = hire("dora", "dispatcher")
-    twice = trains_body([train(0, "a"), train(1, "a")])
-    expect dispatcher.put("/trains", twice).text_at("error") == "train_listed_twice"
-    many = trains_body(List.filled_by(201, at => train(0, "{at}")))
-    expect dispatcher.put("/trains", many).text_at("error") == "too_many_trains"
+    twice: List<Train> = [listed("a", "a", "0"), listed("a", "a", "1")]
+    expect list_trains(dispatcher, twice).text_at("error") == "train_listed_twice"
+    many = List.filled_by(201, at => listed("{at}", "{at}", "0"))
+    expect list_trains(dispatcher, many).text_at("error") == "too_many_trains"
     empty = `{"trains":[{"name":"T1","track":"0","wagons":[]}]}`
     expect dispatcher.put("/trains", empty).text_at("field") == "trains[0].wagons"
     expect dispatcher.get("/trains").body == `{"trains":[]}`
   })
 }
 
-// Records a yard in which "ba" can be assembled and "x" can't, and returns the plan's address.
-fn propose(dispatcher: TestClient) -> Text {
-  revision = dispatcher.get("/yard").int_at("revision")
-  expect dispatcher.put("/yard", yard_body(revision, [(3, "abc"), (3, ""), (3, "")])).status()
-    == 200
-  expect dispatcher.put("/trains", trains_body([train(1, "ba"), train(2, "x")])).status() == 200
-  "/plans/{dispatcher.post("/plans", "").text_at("id")}"
+// Sets up a day in which "ba" can be assembled and "x" can't, and returns its plan's address.
+fn Team.plan_small_day(self) -> Text {
+  @set_up_day(letter_yard([(3, "abc"), (3, ""), (3, "")]), [
+    listed("ba", "b a", "1"),
+    listed("x", "x", "2"),
+  ])
+  @make_plan()
 }
 
 test "a plan lists its moves, and reports a train that it leaves out" with scenarios {
   with_server(() => {
-    Team { dispatcher, foreman, crew } = hire_team()
+    team = hire_team()
+    Team { dispatcher, foreman, crew } = team
     expect foreman.get("/plans/latest").status() == 404
-    address = propose(dispatcher)
+    address = team.plan_small_day()
     expect crew.post("/plans", "").status() == 403
 
     kill()
@@ -333,8 +357,9 @@ test "a plan lists its moves, and reports a train that it leaves out" with scena
 
 test "the foreman sees the yard after each move, while the real one stays put" with scenarios {
   with_server(() => {
-    Team { dispatcher, foreman, .. } = hire_team()
-    address = propose(dispatcher)
+    team = hire_team()
+    Team { dispatcher, foreman, .. } = team
+    address = team.plan_small_day()
     steps = List.filled_by(5, number => foreman.get("{address}/moves/{number}"))
     expect steps.map(step => picture_in(step))
       == [": abc||", "a: bc||", ": bc|a|", "b: c|a|", ": c|ba|"]
@@ -353,8 +378,9 @@ fn report(by: TestClient, address: Str, last_move: Int) -> Reply {
 
 test "the crew stops part-way, and the rest is planned from there" with scenarios {
   with_server(() => {
-    Team { dispatcher, foreman, crew } = hire_team()
-    first = propose(dispatcher)
+    team = hire_team()
+    Team { dispatcher, foreman, crew } = team
+    first = team.plan_small_day()
     expect report(crew, first, 1).text_at("error") == "not_accepted"
     expect dispatcher.post("{first}/accept", "").status() == 403
     expect foreman.post("{first}/accept", "").text_at("stage") == "accepted"
@@ -379,19 +405,17 @@ test "the crew stops part-way, and the rest is planned from there" with scenario
 
 // Makes and accepts a plan. The crew then makes all of its moves, or stops after `last_move`.
 fn Team.work(self, last_move: Int? = none) {
-  plan = @dispatcher.post("/plans", "")
-  address = "/plans/{plan.text_at("id")}"
-  expect @foreman.post("{address}/accept", "").status() == 200
-  expect report(@crew, address, last_move else plan.int_at("moves.size")).status() == 200
+  address = @accept_plan()
+  expect report(@crew, address, last_move else @crew.get(address).int_at("moves.size")).status()
+    == 200
 }
 
 test "a stop doesn't take away the room that the rest of the plan borrows" with scenarios {
   with_server(() => {
-    team = hire_team()
-    tracks = yard_body(0, [(6, "abcdef"), (9, ""), (1, "")])
-    expect team.dispatcher.put("/yard", tracks).status() == 200
-    list = trains_body([train(1, "a"), train(2, "f")])
-    expect team.dispatcher.put("/trains", list).status() == 200
+    team = start_day(letter_yard([(6, "abcdef"), (9, ""), (1, "")]), [
+      listed("a", "a", "1"),
+      listed("f", "f", "2"),
+    ])
 
     // "f" can only be reached by leaving wagons in front of "a".
     team.work(last_move: 2)
@@ -404,11 +428,10 @@ test "a stop doesn't take away the room that the rest of the plan borrows" with 
 test "a half-built train doesn't lose its track to a train that it happens to match"
     with scenarios {
   with_server(() => {
-    team = hire_team()
-    expect team.dispatcher.put("/yard", yard_body(0, [(3, "abc"), (3, "")])).status() == 200
-    list = trains_body([train(1, "ba"), train(1, "a")])
-    expect team.dispatcher.put("/trains", list).status() == 200
-
+    team = start_day(letter_yard([(3, "abc"), (3, "")]), [
+      listed("ba", "b a", "1"),
+      listed("a", "a", "1"),
+    ])
     team.work(last_move: 2)
     expect picture_in(team.crew.get("/yard")) == ": bc|a"
     team.work()
@@ -419,7 +442,7 @@ test "a half-built train doesn't lose its track to a train that it happens to ma
 test "of two reports that cross, the yard follows the one that was taken" with scenarios {
   with_server(() => {
     team = hire_team()
-    address = propose(team.dispatcher)
+    address = team.plan_small_day()
     expect team.foreman.post("{address}/accept", "").status() == 200
     statuses =
       simulate(only: [], () => tasks.map_index(2, i => report(team.crew, address, i + 1).status()))
@@ -433,11 +456,11 @@ test "of two reports that cross, the yard follows the one that was taken" with s
 test "a plan that's accepted as others change things is the one in force" with scenarios {
   with_server(() => {
     team = hire_team()
-    address = propose(team.dispatcher)
+    address = team.plan_small_day()
     statuses = simulate(only: [], () => tasks.map_index(4, i => match i {
       0 => team.foreman.post("{address}/accept", "").status()
-      1 => team.dispatcher.put("/yard", yard_body(1, [(3, "cba"), (3, ""), (3, "")])).status()
-      2 => team.dispatcher.put("/trains", trains_body([train(2, "c")])).status()
+      1 => record_yard(team.dispatcher, 1, letter_yard([(3, "cba"), (3, ""), (3, "")])).status()
+      2 => list_trains(team.dispatcher, [listed("c", "c", "2")]).status()
       else => team.dispatcher.post("/plans", "").status()
     }))
 
@@ -461,7 +484,7 @@ test "a plan that's accepted as others change things is the one in force" with s
 test "whatever fails, a report is committed whole and once" with scenarios {
   with_server(() => {
     team = hire_team()
-    address = propose(team.dispatcher)
+    address = team.plan_small_day()
     expect team.foreman.post("{address}/accept", "").status() == 200
     reply = simulate(() => report(team.crew, address, 3))
 
@@ -479,8 +502,9 @@ test "whatever fails, a report is committed whole and once" with scenarios {
 test "a crew that's still working keeps the yard, and an earlier reading can't undo its moves"
     with scenarios {
   with_server(() => {
-    Team { dispatcher, foreman, crew } = hire_team()
-    address = propose(dispatcher)
+    team = hire_team()
+    Team { dispatcher, foreman, crew } = team
+    address = team.plan_small_day()
     expect foreman.post("{address}/accept", "").status() == 200
     earlier = dispatcher.get("/yard").body
     expect crew.post("{address}/report", `{"last_completed_move":2,"still_working":true}`).body
@@ -496,19 +520,30 @@ test "a crew that's still working keeps the yard, and an earlier reading can't u
   })
 }
 
-const day_trains = `{"name":"T1","track":"Quay","wagons":["101","102"]},`
-  + `{"name":"T2","track":"Spur","wagons":["103","104"]},`
-  + `{"name":"T3","track":"Quay","wagons":["201","202"]}`
+const traffic_yard = named_yard(2, [
+  ("North", 5, "101 102 103 104"),
+  ("Quay", 3, ""),
+  ("Spur", 3, ""),
+  ("Inbound", 4, "900"),
+])
 
-// Its plan assembles T1 with moves 1 and 2, and T2 with moves 3 and 4. It leaves out T3.
-fn start_day(trains: Str = day_trains) -> Team {
+// Their plan assembles T1 with moves 1 and 2, and T2 with moves 3 and 4. It leaves out T3.
+const three_trains: List<Train> = [
+  listed("T1", "101 102", "Quay"),
+  listed("T2", "103 104", "Spur"),
+  listed("T3", "201 202", "Quay"),
+]
+
+fn Team.set_up_day(self, layout: Layout, trains: List<Train>) {
+  revision = @dispatcher.get("/yard").int_at("revision")
+  expect record_yard(@dispatcher, revision, layout).status() == 200
+  expect list_trains(@dispatcher, trains).status() == 200
+}
+
+// Hires a team, records the yard and lists the trains.
+fn start_day(layout: Layout, trains: List<Train>) -> Team {
   team = hire_team()
-  yard = `{"revision":0,"locomotive":{"limit":2},"tracks":[`
-    + `{"name":"North","capacity":5,"wagons":["101","102","103","104"]},`
-    + `{"name":"Quay","capacity":3},{"name":"Spur","capacity":3},`
-    + `{"name":"Inbound","capacity":4,"wagons":["900"]}]}`
-  expect team.dispatcher.put("/yard", yard).status() == 200
-  expect team.dispatcher.put("/trains", `{"trains":[` + trains + "]}").status() == 200
+  team.set_up_day(layout, trains)
   team
 }
 
@@ -534,9 +569,8 @@ fn depart(by: TestClient, name: Str) -> Reply {
   by.post("/departures", json.object().put("train", name).finish())
 }
 
-// `numbers` are separated by spaces.
 fn arrive(by: TestClient, track: Str, numbers: Str) -> Reply {
-  body = json.object().put("track", track).put("wagons", numbers.words().map(word => Text(word)))
+  body = json.object().put("track", track).put("wagons", names(numbers))
   by.post("/arrivals", body.finish())
 }
 
@@ -544,7 +578,7 @@ fn refusal_in(reply: Reply) -> Text { "{reply.status()} {reply.text_at("error")}
 
 test "a ready train leaves while the crew works" with scenarios {
   with_server(() => {
-    team = start_day()
+    team = start_day(traffic_yard, three_trains)
     (address, crew) = (team.get_under_way(), team.crew)
     (moves, first_move) = (crew.get(address).json_at("moves"), crew.get("{address}/moves/1"))
     before = Clock.now()
@@ -580,7 +614,7 @@ test "a ready train leaves while the crew works" with scenarios {
 test "wagons that arrive outlast a restart and the crew's report, and are then planned"
     with scenarios {
   with_server(() => {
-    team = start_day()
+    team = start_day(traffic_yard, three_trains)
     (address, crew) = (team.get_under_way(), team.crew)
     left = depart(team.foreman, "T1")
     came = arrive(team.dispatcher, "Inbound", "201 202")
@@ -602,7 +636,7 @@ test "wagons that arrive outlast a restart and the crew's report, and are then p
     expect crew.get("/plans/latest").json_at("planned.0")
       == `{"name":"T2","track":"Spur","ready_after_move":0}`
     expect picture_in(crew.get("/yard")) == ": |201202|103104|900"
-    expect team.dispatcher.put("/trains", trains_body([])).status() == 200
+    expect list_trains(team.dispatcher, []).status() == 200
     expect log_in("admin").get("/register").json_at("entries") == "[{left.body},{came.body}]"
   })
 }
@@ -610,7 +644,7 @@ test "wagons that arrive outlast a restart and the crew's report, and are then p
 test "an arrival or a departure is refused for the first reason, and changes nothing"
     with scenarios {
   with_server(() => {
-    team = start_day()
+    team = start_day(traffic_yard, three_trains)
     paths = ["/yard", "/trains", team.get_under_way()]
     before = paths.map(path => team.crew.get(path).body)
     for name in ["T2", "T3"] {
@@ -647,7 +681,7 @@ test "an arrival or a departure is refused for the first reason, and changes not
 test "a stopped plan is kept through traffic, and the next begins with its remaining moves"
     with scenarios {
   with_server(() => {
-    team = start_day()
+    team = start_day(traffic_yard, three_trains)
     address = team.accept_plan()
     expect report(team.crew, address, 3).status() == 200
     twice = arrive(team.foreman, "Inbound", "103")
@@ -663,7 +697,7 @@ test "a stopped plan is kept through traffic, and the next begins with its remai
 
 test "with no crew at work, only an arrival in the way of a move drops the plan" with scenarios {
   with_server(() => {
-    team = start_day()
+    team = start_day(traffic_yard, three_trains)
     (address, crew) = (team.make_plan(), team.crew)
     expect arrive(team.foreman, "Inbound", "301").status() == 201
     expect refusal_in(arrive(team.foreman, "North", "302 303")) == "400 track_overfull"
@@ -679,7 +713,7 @@ test "with no crew at work, only an arrival in the way of a move drops the plan"
 
 test "a train that arrives complete isn't ready until the next plan" with scenarios {
   with_server(() => {
-    team = start_day()
+    team = start_day(traffic_yard, three_trains)
     address = team.get_under_way()
     expect depart(team.foreman, "T1").status() == 201
     expect arrive(team.foreman, "Quay", "201 202").status() == 201
@@ -698,7 +732,7 @@ test "a train that arrives complete isn't ready until the next plan" with scenar
 
 test "a taken wagon is unknown once it has left, and may come back" with scenarios {
   with_server(() => {
-    team = start_day(day_trains + `,{"name":"T4","track":"Inbound","wagons":["102"]}`)
+    team = start_day(traffic_yard, three_trains + [listed("T4", "102", "Inbound")])
     _ = team.get_under_way()
     expect team.crew.get("/trains").json_at("trains.3.problems")
       == `[{"kind":"wagon_taken","wagon":"102","taken_by":"T1"}]`
@@ -712,10 +746,8 @@ test "a taken wagon is unknown once it has left, and may come back" with scenari
 
 test "traffic needs no plan, and a yard that was read before it can't undo it" with scenarios {
   with_server(() => {
-    Team { foreman, .. } = start_day(
-      `{"name":"T5","track":"Inbound","wagons":["900"]},`
-        + `{"name":"T6","track":"Spur","wagons":["201"]}`
-    )
+    Team { foreman, .. } =
+      start_day(traffic_yard, [listed("T5", "900", "Inbound"), listed("T6", "201", "Spur")])
     expect depart(foreman, "T5").int_at("revision") == 2
     earlier = foreman.get("/yard").body
     expect arrive(foreman, "Spur", "201").int_at("revision") == 3
@@ -730,7 +762,7 @@ test "traffic needs no plan, and a yard that was read before it can't undo it" w
 
 test "traffic that crosses a report, and itself, is recorded once" with scenarios {
   with_server(() => {
-    team = start_day()
+    team = start_day(traffic_yard, three_trains)
     (address, people) = (team.get_under_way(), [team.dispatcher, team.foreman])
     statuses = simulate(only: [], () => tasks.map_index(5, i => match i {
       0 | 1 => depart(people[i], "T1").status()
@@ -747,7 +779,7 @@ test "traffic that crosses a report, and itself, is recorded once" with scenario
 
 test "of an acceptance and an arrival in its way, only one is taken" with scenarios {
   with_server(() => {
-    team = start_day()
+    team = start_day(traffic_yard, three_trains)
     address = team.make_plan()
     statuses = simulate(only: [], () => tasks.map_index(2, i => match i {
       0 => team.foreman.post("{address}/accept", "").status()
@@ -761,7 +793,7 @@ test "of an acceptance and an arrival in its way, only one is taken" with scenar
 test "whatever fails, traffic is saved with its entry or not at all" with scenarios {
   set_time_limit(120s)
   with_server(() => {
-    team = start_day()
+    team = start_day(traffic_yard, three_trains)
     _ = team.get_under_way()
     is_arrival = each(false, true)
     reply = simulate(() => if is_arrival {
@@ -777,26 +809,23 @@ test "whatever fails, traffic is saved with its entry or not at all" with scenar
   })
 }
 
-const t1_on_quay = `{"name":"T1","track":"Quay","wagons":["101"]}`
+const t1_on_quay = listed("T1", "101", "Quay")
 
-// Left to itself, its plan parks 900 on Inbound.
+// Left to itself, the plan for that train in that yard parks 900 on Inbound.
 const parking_moves = "pull 2 North, push 1 Quay, push 1 Inbound"
 
-fn start_parking_day(trains: Str = t1_on_quay, limit: Int = 2) -> Team {
-  team = hire_team()
-  yard = `{"revision":0,"locomotive":{"limit":`
-    + "{limit}"
-    + `},"tracks":[`
-    + `{"name":"North","capacity":3,"wagons":["900","101"]},{"name":"Quay","capacity":3},`
-    + `{"name":"Spur","capacity":3,"wagons":["102"]},{"name":"Inbound","capacity":3}]}`
-  expect team.dispatcher.put("/yard", yard).status() == 200
-  expect team.dispatcher.put("/trains", `{"trains":[` + trains + "]}").status() == 200
-  team
+// Wagon 101 stands behind 900, which has to be parked somewhere.
+fn parking_yard(limit: Capacity = 2) -> Layout {
+  named_yard(limit, [
+    ("North", 3, "900 101"),
+    ("Quay", 3, ""),
+    ("Spur", 3, "102"),
+    ("Inbound", 3, ""),
+  ])
 }
 
-// `tracks` are separated by spaces.
 fn plan_off(by: TestClient, tracks: Str) -> Reply {
-  by.post("/plans", json.object().put("keep_off", tracks.words().map(word => Text(word))).finish())
+  by.post("/plans", json.object().put("keep_off", names(tracks)).finish())
 }
 
 fn moves_in(reply: Reply) -> Text {
@@ -806,7 +835,7 @@ fn moves_in(reply: Reply) -> Text {
 
 test "a track that the plan keeps off takes an arrival while the crew works" with scenarios {
   with_server(() => {
-    Team { dispatcher, foreman, crew } = start_parking_day()
+    Team { dispatcher, foreman, crew } = start_day(parking_yard(), [t1_on_quay])
     plan = plan_off(dispatcher, "Inbound")
     expect plan.status() == 201 and plan.text_at("planned.0.name") == "T1"
     expect not moves_in(plan).contains("Inbound")
@@ -826,7 +855,7 @@ test "a track that the plan keeps off takes an arrival while the crew works" wit
 test "a plan shows each kept-off track once, in the yard's order, even after a restart"
     with scenarios {
   with_server(() => {
-    Team { dispatcher, crew, .. } = start_parking_day()
+    Team { dispatcher, crew, .. } = start_day(parking_yard(), [t1_on_quay])
     plan = plan_off(dispatcher, "Inbound Spur Inbound")
     address = "/plans/{plan.text_at("id")}"
     expect plan.json_at("keep_off") == `["Spur","Inbound"]`
@@ -840,18 +869,19 @@ test "a plan shows each kept-off track once, in the yard's order, even after a r
 
 test "with no track named, a plan may use them all" with scenarios {
   with_server(() => {
-    plan = start_parking_day().dispatcher.post("/plans", each("", `{}`, `{"keep_off":[]}`))
+    plan = start_day(parking_yard(), [t1_on_quay]).dispatcher
+      .post("/plans", each("", `{}`, `{"keep_off":[]}`))
     expect moves_in(plan) == parking_moves and plan.json_at("keep_off") == "[]"
   })
 }
 
 test "a train whose track or wagon is kept off is reported" with scenarios {
   with_server(() => {
-    team = start_parking_day(
-      t1_on_quay
-        + `,{"name":"T2","track":"Inbound","wagons":["102"]}`
-        + `,{"name":"T3","track":"Spur","wagons":["999"]}`
-    )
+    team = start_day(parking_yard(), [
+      t1_on_quay,
+      listed("T2", "102", "Inbound"),
+      listed("T3", "999", "Spur"),
+    ])
     plan = plan_off(team.dispatcher, each("Inbound", "Spur"))
     (kept_off, unknown) =
       (`[{"kind":"track_kept_off"}]`, `[{"kind":"unknown_wagon","wagon":"999"}]`)
@@ -871,7 +901,7 @@ test "a train whose track or wagon is kept off is reported" with scenarios {
 
 test "the room on a kept-off track doesn't count" with scenarios {
   with_server(() => {
-    team = start_parking_day(`{"name":"T4","track":"North","wagons":["101"]}`)
+    team = start_day(parking_yard(), [listed("T4", "101", "North")])
     plan = plan_off(team.dispatcher, "Quay Spur Inbound")
     expect plan.json_at("moves") == "[]"
     expect plan.json_at("unplanned.0.problems") == `[{"kind":"no_room_for_other_wagons"}]`
@@ -880,7 +910,7 @@ test "the room on a kept-off track doesn't count" with scenarios {
 
 test "the remaining moves are carried over, unless one uses a kept-off track" with scenarios {
   with_server(() => {
-    team = start_parking_day()
+    team = start_day(parking_yard(), [t1_on_quay])
     team.work(last_move: 2)
     expect moves_in(plan_off(team.dispatcher, "Spur")) == "push 1 Inbound"
     expect moves_in(plan_off(team.dispatcher, "Spur Inbound")) == "push 1 North"
@@ -893,7 +923,7 @@ test "the remaining moves are carried over, unless one uses a kept-off track" wi
 test "a request to keep off tracks is refused for the first reason, and changes nothing"
     with scenarios {
   with_server(() => {
-    team = start_parking_day()
+    team = start_day(parking_yard(), [t1_on_quay])
     (address, dispatcher) = (team.make_plan(), team.dispatcher)
     before = dispatcher.get(address).body
     for tracks in ["Nowhere", "Quay Nowhere", "inbound"] {
@@ -924,21 +954,21 @@ test "a request to keep off tracks is refused for the first reason, and changes 
 test "keeping off a track can't take a train's plan away, until the list is uploaded again"
     with scenarios {
   with_server(() => {
-    Team { dispatcher, .. } = start_parking_day()
+    Team { dispatcher, .. } = start_day(parking_yard(), [t1_on_quay])
     (before, track) = (dispatcher.post("/plans", "").body, each("North", "Quay"))
     refusal = plan_off(dispatcher, track)
     expect refusal_in(refusal) == "409 train_would_lose_plan"
     expect refusal.contains("Train T1") and refusal.contains("track_kept_off")
     expect dispatcher.get("/plans/latest").body == before
 
-    expect dispatcher.put("/trains", `{"trains":[` + t1_on_quay + "]}").status() == 200
+    expect list_trains(dispatcher, [t1_on_quay]).status() == 200
     expect plan_off(dispatcher, track).text_at("unplanned.0.problems.0.kind") == "track_kept_off"
   })
 }
 
 test "of two plans that cross, neither takes the other's train or kept-off tracks" with scenarios {
   with_server(() => {
-    team = start_parking_day()
+    team = start_day(parking_yard(), [t1_on_quay])
     (people, tracks) = ([team.dispatcher, team.foreman], ["Inbound", "Quay"])
     replies = simulate(only: [], () => tasks.map_index(2, i => plan_off(people[i], tracks[i])))
 
@@ -950,19 +980,16 @@ test "of two plans that cross, neither takes the other's train or kept-off track
   })
 }
 
-// `numbers` are separated by spaces.
-fn listed(name: Name, numbers: Str, track: Name) -> Text {
-  json.encode(Train { name, track, wagons: numbers.words().map(word => Name(word)) })
-}
-
 fn taken_by_t1(wagon: Str) -> Text {
   json.object().put("kind", "wagon_taken").put("wagon", wagon).put("taken_by", "T1").finish()
 }
 
 // Its plan leaves out T2, and parks T1's wagon 900 on T2's track with move 2.
 fn start_rival_day(t2_wagons: Str) -> Team {
-  trains = [listed("T1", "900 101", "Quay"), listed("T2", t2_wagons, "Inbound")]
-  start_parking_day(trains.join(","), limit: 1)
+  start_day(parking_yard(limit: 1), [
+    listed("T1", "900 101", "Quay"),
+    listed("T2", t2_wagons, "Inbound"),
+  ])
 }
 
 test "an arrival can't drop the plan if a left-out train would then have another's wagon"
@@ -1001,8 +1028,7 @@ test "with no plan, an arrival can't complete a train that has another's wagon" 
     expect refusal.status() == 409 and refusal.text_at("error") == "train_would_take_wagon"
     expect statuses_in(team.crew.get("/trains")) == ["waiting", "no_plan"]
 
-    just_t2 = `{"trains":[` + listed("T2", "202 900", "Inbound") + "]}"
-    expect team.dispatcher.put("/trains", just_t2).status() == 200
+    expect list_trains(team.dispatcher, [listed("T2", "202 900", "Inbound")]).status() == 200
     expect arrive(team.foreman, "Inbound", "202").status() == 201
     expect statuses_in(team.crew.get("/trains")) == ["ready"]
   })
@@ -1021,7 +1047,7 @@ test "an arrival is taken if the train that wants another's wagon stays left out
 
 test "a train that arrives complete may still take another's track" with scenarios {
   with_server(() => {
-    team = start_parking_day(t1_on_quay + "," + listed("T2", "201", "Quay"), limit: 1)
+    team = start_day(parking_yard(limit: 1), [t1_on_quay, listed("T2", "201", "Quay")])
     _ = team.make_plan()
     expect arrive(team.foreman, "Quay", "201").status() == 201
     list = team.crew.get("/trains")
@@ -1032,17 +1058,17 @@ test "a train that arrives complete may still take another's track" with scenari
 
 // Its plan keeps off T1's track, and happens to leave T1's wagons on Spur just as T2 wants them.
 fn start_kept_off_day() -> Team {
-  team = hire_team()
-  yard = `{"revision":0,"locomotive":{"limit":3},"tracks":[`
-    + `{"name":"North","capacity":3,"wagons":["101","102","103"]},{"name":"Quay","capacity":3},`
-    + `{"name":"Spur","capacity":3},{"name":"Inbound","capacity":3}]}`
-  trains = [
+  layout = named_yard(3, [
+    ("North", 3, "101 102 103"),
+    ("Quay", 3, ""),
+    ("Spur", 3, ""),
+    ("Inbound", 3, ""),
+  ])
+  team = start_day(layout, [
     listed("T1", "102 101", "Inbound"),
     listed("T2", "101 102", "Spur"),
     listed("T3", "103", "Quay"),
-  ]
-  expect team.dispatcher.put("/yard", yard).status() == 200
-  expect team.dispatcher.put("/trains", `{"trains":[` + trains.join(",") + "]}").status() == 200
+  ])
 
   plan = plan_off(team.dispatcher, "Inbound")
   expect moves_in(plan) == "pull 3 North, push 1 Quay, push 2 Spur"
@@ -1087,11 +1113,8 @@ test "a left-out train that stands complete doesn't get ahead of an earlier one"
 }
 
 // T2 is planned with wagon 101. The earlier T1 wants it too, and its other wagon has now arrived.
-const late_wagon_trains = `{"name":"T1","track":"North","wagons":["201","101"]},`
-  + `{"name":"T2","track":"Quay","wagons":["101"]}`
-
 fn start_late_wagon_day() -> Team {
-  team = start_parking_day(late_wagon_trains)
+  team = start_day(parking_yard(), [listed("T1", "201 101", "North"), listed("T2", "101", "Quay")])
   plan = team.dispatcher.post("/plans", "")
   expect planned_in(plan) == ["T2"]
   expect plan.json_at("unplanned.0.problems") == `[{"kind":"unknown_wagon","wagon":"201"}]`
@@ -1110,7 +1133,7 @@ test "a train that has a plan keeps its wagon against an earlier one" with scena
 
 test "the last remaining move is left out if the next would only undo it" with scenarios {
   with_server(() => {
-    team = start_parking_day(t1_on_quay + "," + listed("T2", "900 201", "Inbound"))
+    team = start_day(parking_yard(), [t1_on_quay, listed("T2", "900 201", "Inbound")])
     team.work(last_move: 2)
     expect moves_in(team.crew.get("/plans/latest")) == parking_moves
     expect arrive(team.foreman, "Spur", "201").status() == 201
@@ -1188,7 +1211,7 @@ fn Model.address(self) -> Text { "/plans/{@shown.id}" }
 
 // `is_stale` sends the revision before the present one.
 fn Model.record(edit self, by: TestClient, is_stale: Bool) {
-  reply = by.put("/yard", yard_body(@revision - Int(is_stale), [(4, "ec"), (4, "a"), (4, "db")]))
+  reply = record_yard(by, @revision - Int(is_stale), letter_yard([(4, "ec"), (4, "a"), (4, "db")]))
   expect reply.status() == if is_stale or @stage == "accepted" { 409 } else { 200 }
   if reply.status() != 200 { return }
   @ground = Ground { tracks: ["ec", "a", "db"] }
@@ -1330,10 +1353,11 @@ fn Model.register(edit self, reply: Reply) {
 test "the server agrees with a crew that makes the moves it's shown" (steps: Steps) with scenarios {
   set_time_limit(120s)
   with_server(() => {
-    Team { dispatcher, foreman, crew } = hire_team()
-    expect dispatcher.put("/yard", yard_body(0, [(4, "abcd"), (4, "e"), (4, "")])).status() == 200
-    list = trains_body([train(2, "bc"), train(0, "x"), train(1, "da")])
-    expect dispatcher.put("/trains", list).status() == 200
+    Team { dispatcher, foreman, crew } = start_day(letter_yard([(4, "abcd"), (4, "e"), (4, "")]), [
+      listed("bc", "b c", "2"),
+      listed("x", "x", "0"),
+      listed("da", "d a", "1"),
+    ])
     shown = json.decode<ShownPlan>(dispatcher.post("/plans", "").body)
     var model = Model { ground: Ground { tracks: ["abcd", "e", ""] }, shown }
     model.accept(foreman)
@@ -1379,13 +1403,14 @@ fn set_up_people(name: Str) -> Customer {
   (dispatcher, foreman) = (hire("{name}-dora", "dispatcher"), hire("{name}-frank", "foreman"))
   var crew = hire("{name}-chris", "crew")
   admin = log_in("admin")
-  _ = propose(dispatcher)
-  Team { dispatcher, foreman, crew }.work()
+  team = Team { dispatcher, foreman, crew }
+  _ = team.plan_small_day()
+  team.work()
   _ = depart(foreman, "ba")
   _ = arrive(dispatcher, "1", "x")
   _ = crew.get("/register")
 
-  address = propose(dispatcher)
+  address = team.plan_small_day()
   _ = foreman.get("{address}/moves/1")
   _ = foreman.post("{address}/accept", "")
   _ = report(crew, address, 1)
