@@ -38,7 +38,12 @@ fn Ground.shunt(edit self, move: ShownMove) -> Text {
   taken
 }
 
-type Few = Int where 0 <= it <= 3
+// Those that may arrive. "x" is wanted but missing, nobody wants "y", and the others start in the
+// yard.
+const arriving_wagons = "xybc"
+
+type ArrivalAt = Int where 0 <= it <= 3
+type MoveCount = Int where 0 <= it <= 3
 
 type TrackAt = Int where 0 <= it <= 2
 
@@ -49,10 +54,10 @@ type Step =
   | plan
   | plan_off(TrackAt)
   | accept
-  | report(Few, Bool)
+  | report(MoveCount, Bool)
   | finish
   | crash
-  | arrive(TrackAt, Few)
+  | arrive(TrackAt, ArrivalAt)
   | depart(TrackAt)
 
 type Steps = List<Step> where it.size <= 16
@@ -169,10 +174,18 @@ fn Model.is_left_alone(self, track: TrackAt) -> Bool {
   @stage == "" or @shown.moves[@done..].all(move => move.track != "{track}")
 }
 
+// Whether having its wagons in the yard is all that a train needs. With no plan, that's all that is
+// checked, and the yards that the model records have room to plan every such train. But traffic can
+// crowd the yard or bring a left-out train's wagon, and keeping off a track takes room away. After
+// either, only a planner could tell, so the model takes the plan's word.
+fn Model.are_wagons_enough(self) -> Bool {
+  @stage == "" or (@entries.is_empty() and not @has_kept_off)
+}
+
 // The status of the train that's wanted on a track, or "" if it has left.
 fn Model.status(self, track: TrackAt) -> Text {
   if not @listed.has(track) { return "" }
-  is_possible = if @stage == "" or (@entries.is_empty() and not @has_kept_off) {
+  is_possible = if @are_wagons_enough() {
     wagons(wanted[track]).all(wagon => @ground.picture().contains(wagon))
   } else {
     @shown.planned.any(train => train.name == wanted[track])
@@ -236,7 +249,7 @@ test "the server agrees with a crew that makes the moves it's shown" (steps: Ste
         :accept => model.accept(foreman)
         :report(more, still_working) => model.report(crew, model.done + more, still_working)
         :finish => model.report(crew, model.shown.moves.size, false)
-        :arrive(track, wagon) => model.arrive(dispatcher, track, "xybc"[wagon..wagon + 1])
+        :arrive(track, at) => model.arrive(dispatcher, track, arriving_wagons[at..at + 1])
         :depart(track) => model.depart(foreman, track)
         :crash => {
           kill()
