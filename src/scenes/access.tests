@@ -2,11 +2,15 @@
 import json
 import server/access_test { Customer }
 import server/request_search
-import server/scenarios
+import server/scenarios { anonymous }
 import ./client { arrive, depart, hire, log_in, plan_off, report, with_server }
 import ./day { Team }
 
 with scenarios
+
+test "the health check needs no sign-in" {
+  with_server(() => { expect anonymous().get("/healthz").status() == 200 })
+}
 
 // Takes a plan through its life, so that the two tests below have working requests to start from.
 fn set_up_people(name: Str) -> Customer {

@@ -11,10 +11,12 @@ pub fn with_server(scene: fn()) {
   scenarios.run(main.main, settings: ["ADMIN_NAME=admin", "ADMIN_PASSWORD=admin password"], scene)
 }
 
-pub fn log_in(name: Str) -> TestClient {
-  as_user(name)
-    .with_login(anonymous().post("/login", "name={name}&password={name}+password", :form))
+// Everyone's password is their name and the word "password".
+pub fn send_login(name: Str) -> Reply {
+  anonymous().post("/login", "name={name}&password={name}+password", :form)
 }
+
+pub fn log_in(name: Str) -> TestClient { as_user(name).with_login(send_login(name)) }
 
 pub fn add_person(by: TestClient, name: Str, job: Str) -> Reply {
   body = json.object().put("name", name).put("password", "{name} password").put("job", job)

@@ -116,6 +116,8 @@ test "a request to keep off tracks is refused for the first reason, and changes 
       expect refusal_in(dispatcher.post("/plans", body)) == "400 bad_request"
     }
 
+    expect refusal_in(team.crew.post("/plans", `{"keepoff":[]}`)) == "400 bad_request"
+    expect refusal_in(team.crew.post("/plans", `{"keep_off":[]}`)) == "403 not_your_job"
     expect refusal_in(plan_off(team.crew, "Nowhere")) == "403 not_your_job"
     expect dispatcher.get("/plans/latest").body == before
     expect team.foreman.post("{address}/accept", "").status() == 200

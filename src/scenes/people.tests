@@ -7,7 +7,7 @@ import server/saved_state
 import server/scenarios { TestClient, anonymous, kill, start }
 import ../main
 import ../state { database }
-import ./client { add_person, hire, log_in, record_yard, refusal_in, with_server }
+import ./client { add_person, hire, log_in, record_yard, refusal_in, send_login, with_server }
 import ./day { letter_yard }
 
 with scenarios
@@ -29,9 +29,7 @@ fn address_of(name: Str, admin: TestClient) -> Text {
   "/people/{people.first_where(person => person.name == name)?.id else panic("{name} isn't listed")}"
 }
 
-fn can_log_in(name: Str) -> Bool {
-  anonymous().post("/login", "name={name}&password={name}+password", :form).status() == 200
-}
+fn can_log_in(name: Str) -> Bool { send_login(name).status() == 200 }
 
 test "only the admin adds people, and they outlast a crash" {
   with_server(() => {
@@ -66,6 +64,29 @@ test "a person can replace the password that the admin gave them" {
     expect crew.post("/password", change).status() == 200
     expect anonymous().post("/login", "name=chris&password=chris+password", :form).status() == 401
     expect anonymous().post("/login", "name=chris&password=known+only+to+me", :form).status() == 200
+  })
+}
+
+test "logging out ends just that session, for good" {
+  with_server(() => {
+    (first, second) = (hire("chris", "crew"), log_in("chris"))
+    expect first.post("/logout", "").status() == 204
+    expect first.get("/yard").status() == 401 and second.get("/yard").status() == 200
+
+    start([])
+    expect first.get("/yard").status() == 401 and second.get("/yard").status() == 200
+  })
+}
+
+test "only a new name becomes an admin, with a higher role than the last" {
+  with_server(() => {
+    (admin, dispatcher) = (log_in("admin"), hire("dora", "dispatcher"))
+    before = admin.get("/people").body
+    start_with_admin("dora")
+    expect admin.get("/people").body == before and dispatcher.get("/people").status() == 403
+
+    start_with_admin("second")
+    expect ["dora", "admin", "second"].map(name => send_login(name).int_at("role")) == [0, 1, 2]
   })
 }
 

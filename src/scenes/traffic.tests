@@ -6,7 +6,7 @@ import ../trains { Train }
 import ./client {
   arrive, depart, list_trains, log_in, picture_in, refusal_in, report, statuses_in, with_server,
 }
-import ./day { Team, listed, named_yard, start_day }
+import ./day { Team, listed, named_yard, parking_yard, start_day }
 
 with scenarios
 
@@ -134,6 +134,27 @@ test "an arrival or a departure is refused for the first reason, and changes not
   })
 }
 
+test "a wagon's number is compared exactly, and has 1 to 32 bytes that aren't all blank" {
+  with_server(() => {
+    Team { foreman, .. } = start_day(parking_yard(), [])
+    longest = "é".repeat(16)
+    for (number, is_taken) in [
+      ("101 ", true),
+      (longest, true),
+      (longest + "1", false),
+      (" ", false),
+    ] {
+      body = json.object().put("track", "Inbound").put("wagons", [Text(number)])
+      reply = foreman.post("/arrivals", body.finish())
+      if is_taken {
+        expect reply.status() == 201
+      } else {
+        expect refusal_in(reply) == "400 bad_request"
+      }
+    }
+  })
+}
+
 test "a stopped plan is kept through traffic, and the next begins with its remaining moves" {
   with_server(() => {
     team = start_day(traffic_yard, three_trains)
@@ -196,6 +217,32 @@ test "a taken wagon is unknown once it has left, and may come back" {
       == `[{"kind":"unknown_wagon","wagon":"102"}]`
     expect arrive(team.foreman, "Inbound", "102").status() == 201
     expect team.crew.get("/trains").json_at("trains.2.problems") == not_planned_yet
+  })
+}
+
+const unknown_102 = `{"kind":"unknown_wagon","wagon":"102"}`
+const unknown_999 = `{"kind":"unknown_wagon","wagon":"999"}`
+
+test "a departed wagon that wasn't shown as taken is unknown only in the next plan" {
+  with_server(() => {
+    team =
+      start_day(parking_yard(), [listed("T1", "102 999", "Quay"), listed("T2", "102", "Inbound")])
+    team.work()
+    expect depart(team.foreman, "T2").status() == 201
+    expect team.crew.get("/trains").json_at("trains.0.problems") == "[{unknown_999}]"
+    expect team.dispatcher.post("/plans", "").json_at("unplanned.0.problems")
+      == "[{unknown_102},{unknown_999}]"
+  })
+}
+
+test "a wagon that a later, ready train had taken is unknown as soon as that leaves" {
+  with_server(() => {
+    team = start_day(parking_yard(), [listed("T1", "102 999", "Quay"), listed("T2", "102", "Spur")])
+    taken = `{"kind":"wagon_taken","wagon":"102","taken_by":"T2"}`
+    expect team.dispatcher.post("/plans", "").json_at("unplanned.0.problems")
+      == "[{taken},{unknown_999}]"
+    expect depart(team.foreman, "T2").status() == 201
+    expect team.crew.get("/trains").json_at("trains.0.problems") == "[{unknown_102},{unknown_999}]"
   })
 }
 

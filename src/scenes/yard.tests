@@ -1,8 +1,8 @@
 // Recording the yard, and reading it.
 import tasks
 import server/scenarios { anonymous, kill, start }
-import ./client { hire, picture_in, record_yard, with_server }
-import ./day { Team, hire_team, letter_yard }
+import ./client { hire, picture_in, record_yard, refusal_in, statuses_in, with_server }
+import ./day { Team, hire_team, letter_yard, parking_yard, start_day, t1_on_quay }
 
 with scenarios
 
@@ -33,6 +33,34 @@ test "a yard that can't be real is refused, with the reason" {
     many = letter_yard(List.filled(201, (1, "")))
     expect record_yard(dispatcher, 0, many).text_at("error") == "too_many_tracks"
     expect dispatcher.get("/yard").int_at("revision") == 0
+  })
+}
+
+test "a track that's listed twice is named, and nothing changes" {
+  with_server(() => {
+    Team { dispatcher, .. } = start_day(parking_yard(), [])
+    before = dispatcher.get("/yard").body
+    var layout = parking_yard()
+    layout.tracks.push(layout.tracks[1])
+    refusal = record_yard(dispatcher, 1, layout)
+    expect refusal_in(refusal) == "400 track_listed_twice"
+    expect refusal.text_at("message") == "Track Quay is listed twice."
+    expect dispatcher.get("/yard").body == before
+  })
+}
+
+test "a track that's recorded with no wagons is emptied, with no entry in the register" {
+  with_server(() => {
+    team = start_day(parking_yard(), [t1_on_quay])
+    (address, dispatcher) = (team.make_plan(), team.dispatcher)
+    edited = dispatcher.get("/yard").body.replace(`,"wagons":["900","101"]`, "")
+    expect picture_in(dispatcher.put("/yard", edited)) == ": ||102|"
+
+    list = dispatcher.get("/trains")
+    expect statuses_in(list) == ["no_plan"]
+    expect list.json_at("trains.0.problems") == `[{"kind":"unknown_wagon","wagon":"101"}]`
+    expect dispatcher.get("/register").body == `{"entries":[]}`
+    expect refusal_in(dispatcher.get(address)) == "404 no_such_plan"
   })
 }
 
