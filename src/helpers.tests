@@ -1,5 +1,6 @@
-// Yards for tests, in which each wagon's number is one letter.
+// Yards and days for tests, in which each wagon's number is one letter.
 import random
+import ./shift { Shift }
 import ./trains { Train }
 import ./yard { Capacity, Layout, Locomotive, Move, Name, Track, Yard }
 
@@ -33,6 +34,14 @@ pub fn train(track: Int, letters: Str) -> Train {
   Train { name: letters, track: "{track}", wagons: wagons(letters) }
 }
 
+// It has recorded the yard and listed the trains, and has no plan.
+pub fn shift_of(yard: Yard, trains: [Train]) -> Shift {
+  var shift = Shift.new()
+  shift.record_yard(yard, 0)
+  shift.list_trains(trains)
+  shift
+}
+
 pub data Day { yard: Yard, trains: List<Train> }
 pub type Few = Int where 0 <= it <= 5
 
@@ -58,4 +67,24 @@ pub fn uneven_day(seed: u64, capacities: [Few; 5]) -> Day {
   })
 
   Day { yard, trains }
+}
+
+// Whether moves on the `open` tracks can leave all of the trains standing and the locomotive empty.
+// It tries every sequence on the real Yard, and shares nothing with the planner.
+pub fn can_be_assembled(start: Yard, trains: [Train], open: [Size]) -> Bool {
+  var to_visit: List<Yard> = [start], seen = Set.of([picture(start)])
+  while to_visit.pop() is some(yard) {
+    if yard.locomotive.wagons.is_empty() and trains.all(train => train.stands_in(yard)) {
+      return true
+    }
+
+    for track in open {
+      for move in [pull(track, 1), push(track, 1)] {
+        next = yard.after([move]) catch _ { continue }
+        if seen.add(picture(next)) { to_visit.push(next) }
+      }
+    }
+  }
+
+  false
 }

@@ -1,5 +1,5 @@
 import random
-import ./helpers { Day, Few, uneven_day }
+import ./helpers { Day, Few, shift_of, uneven_day }
 import ./yard { all_wagons }
 
 fn inspections(shift: Shift) -> List<Inspection> {
@@ -69,9 +69,7 @@ test "on a busy day, traffic shows from the last reported move on, and disturbs 
   set_time_limit(120s)
   Day { yard, trains } = uneven_day(seed, capacities)
   var rng = random.new(seed)
-  var day = Busy { shift: Shift.new(), wagons: all_wagons(yard.locomotive, yard.tracks) }
-  day.shift.record_yard(yard, 0)
-  day.shift.list_trains(trains)
+  var day = Busy { shift: shift_of(yard, trains), wagons: all_wagons(yard.locomotive, yard.tracks) }
   wanted = trains.flat_map(train => train.wagons) + ["y", "z"]
 
   for _ in 0..60 {

@@ -1,18 +1,29 @@
 import random
-import ./helpers { Day, Few, picture, pull, push, train, uneven_day, yard_of }
+import ./helpers {
+  Day, Few, can_be_assembled, picture, pull, push, shift_of, train, uneven_day, yard_of,
+}
 import ./plan { Draft }
 import ./planner/planner
 
 fn Shift.plan_as(edit self, id: Str) { @propose(id, @next_plan()) }
 fn Shift.statuses(self) -> List<Status> { @standings().map(standing => standing.status) }
 
-// Plan "p" has four moves. The first two assemble "a", and the last two "b".
-fn proposed() -> Shift {
-  var shift = Shift.new()
-  shift.record_yard(yard_of(1, [(3, "abc"), (1, ""), (1, "")]), 0)
-  shift.list_trains([train(1, "a"), train(2, "b")])
+fn with_plan(yard: Yard, trains: [Train]) -> Shift {
+  var shift = shift_of(yard, trains)
   shift.plan_as("p")
   shift
+}
+
+fn stopped_after(last_move: Size, yard: Yard, trains: [Train]) -> Shift {
+  var shift = with_plan(yard, trains)
+  shift.accept("p")
+  shift.report("p", last_move, false)
+  shift
+}
+
+// Plan "p" has four moves. The first two assemble "a", and the last two "b".
+fn proposed() -> Shift {
+  with_plan(yard_of(1, [(3, "abc"), (1, ""), (1, "")]), [train(1, "a"), train(2, "b")])
 }
 
 fn accepted() -> Shift {
@@ -71,9 +82,7 @@ test "a plan that was made from an earlier yard or list isn't proposed" {
 
 // "a" can be assembled in two moves, and "d" is ready. The draft is right for that.
 fn with_ready_train() -> (Shift, Draft) {
-  var shift = Shift.new()
-  shift.record_yard(yard_of(1, [(1, "a"), (1, ""), (1, "d")]), 0)
-  shift.list_trains([train(1, "a"), train(2, "d")])
+  shift = shift_of(yard_of(1, [(1, "a"), (1, ""), (1, "d")]), [train(1, "a"), train(2, "d")])
   moves: List<yard.Move> = [pull(0, 1), push(1, 1)]
   (shift, Draft { start: shift.yard, trains: shift.trains, moves, problems: [[], []] })
 }
@@ -99,10 +108,8 @@ test "a plan can leave out a train only if the latest plan doesn't have it" {
 }
 
 test "a plan that puts a planned train first isn't proposed once that train has lost its plan" {
-  var shift = Shift.new()
-  shift.record_yard(yard_of(1, [(2, "a"), (2, ""), (1, ""), (1, "")]), 0)
-  shift.list_trains([train(1, "xa"), train(2, "a")])
-  shift.plan_as("p")
+  var shift =
+    with_plan(yard_of(1, [(2, "a"), (2, ""), (1, ""), (1, "")]), [train(1, "xa"), train(2, "a")])
   shift.arrive("3", ["x"])
   plan = shift.next_plan()
   expect plan.ready_after(1) is not none
@@ -130,10 +137,7 @@ test "however often the crew stops, each train that had a plan ends up ready" (
 ) {
   set_time_limit(120s)
   Day { yard, trains } = uneven_day(seed, capacities)
-  var shift = Shift.new()
-  shift.record_yard(yard, 0)
-  shift.list_trains(trains)
-  shift.plan_as("p")
+  var shift = with_plan(yard, trains)
 
   // It stops after every move.
   while shift.statuses().has(:waiting) {
@@ -163,10 +167,12 @@ test "only a ready train leaves, and no report brings it back" {
 }
 
 test "a departure changes only the problems that its train caused" {
-  var shift = Shift.new()
-  shift.record_yard(yard_of(1, [(1, "a"), (1, "b"), (1, "c")]), 0)
-  shift.list_trains([train(0, "a"), train(1, "b"), train(0, "c"), train(1, "abx")])
-  shift.plan_as("p")
+  var shift = with_plan(yard_of(1, [(1, "a"), (1, "b"), (1, "c")]), [
+    train(0, "a"),
+    train(1, "b"),
+    train(0, "c"),
+    train(1, "abx"),
+  ])
   _ = shift.depart("a")
   expect shift.statuses() == [:ready, :no_plan, :no_plan]
   expect shift.standings()[1].problems == [Problem { kind: :not_planned_yet }]
@@ -180,25 +186,12 @@ test "a departure changes only the problems that its train caused" {
 }
 
 test "an arrival ends only its own wagons' being unknown" {
-  var shift = Shift.new()
-  shift.record_yard(yard_of(1, [(3, "")]), 0)
-  shift.list_trains([train(0, "xyx")])
-  shift.plan_as("p")
+  var shift = with_plan(yard_of(1, [(3, "")]), [train(0, "xyx")])
   shift.arrive("0", ["x", "z"])
   expect shift.standings()[0].problems == [
     Problem { kind: :unknown_wagon, wagon: "y" },
     Problem { kind: :wagon_listed_twice, wagon: "x" },
   ]
-}
-
-fn stopped_after(last_move: Size, yard: Yard, trains: [Train]) -> Shift {
-  var shift = Shift.new()
-  shift.record_yard(yard, 0)
-  shift.list_trains(trains)
-  shift.plan_as("p")
-  shift.accept("p")
-  shift.report("p", last_move, false)
-  shift
 }
 
 test "a refused arrival names the first train that would take a wagon, and its first" {
@@ -241,9 +234,8 @@ test "a train that isn't ready still lends its track when the remaining moves ar
 }
 
 test "a left-out train doesn't take the room that a planned one needs" {
-  var shift = Shift.new()
-  shift.record_yard(yard_of(2, [(2, "xb"), (1, "a"), (2, "y"), (3, "")]), 0)
-  shift.list_trains([train(2, "a"), train(0, "b")])
+  var shift =
+    shift_of(yard_of(2, [(2, "xb"), (1, "a"), (2, "y"), (3, "")]), [train(2, "a"), train(0, "b")])
   shift.propose("p", shift.next_plan(["1", "2"]))
   expect shift.statuses() == [:no_plan, :waiting] and shift.has_move_left_on(3)
 
@@ -258,26 +250,6 @@ test "a train that would leave a wagon nowhere to stand isn't kept by a lucky la
     train: "a",
     problem: :no_room_for_other_wagons,
   }
-}
-
-// Tries every sequence of moves on the `open` tracks, and shares nothing with the planner.
-fn can_finish(start: Yard, trains: [Train], open: [Size]) -> Bool {
-  if trains.all(train => train.stands_in(start)) { return true }
-  var to_visit: List<Yard> = [start], seen = Set.of([picture(start)])
-  while to_visit.pop() is some(yard) {
-    if yard.locomotive.wagons.is_empty() and trains.all(train => train.stands_in(yard)) {
-      return true
-    }
-
-    for track in open {
-      for move in [pull(track, 1), push(track, 1)] {
-        next = yard.after([move]) catch _ { continue }
-        if seen.add(picture(next)) { to_visit.push(next) }
-      }
-    }
-  }
-
-  false
 }
 
 test "at any stop, keeping off a track is refused only if the planned trains need it" (seed: u64) {
@@ -299,7 +271,9 @@ test "at any stop, keeping off a track is refused only if the planned trains nee
       if before[at] is :ready { open.retain(track => "{track}" != train.track) }
     }
 
-    if can_finish(shift.yard, planned, open) {
+    // Trains that already stand need no move, even if the locomotive can't be emptied.
+    if planned.all(train => train.stands_in(shift.yard))
+        or can_be_assembled(shift.yard, planned, open) {
       plan = shift.next_plan([named])
       expect plan.moves.all(move => open.has(move.track))
       shift.propose("p", plan)
@@ -315,16 +289,15 @@ test "at any stop, keeping off a track is refused only if the planned trains nee
 
 // Five trains compete for four tracks and a few wagons. "x" and "y" haven't arrived yet.
 fn rival_day(edit rng: random.Rng) -> Shift {
-  var shift = Shift.new(), trains = List<Train>(), letters = copy "abcxy".bytes
-  shift.record_yard(yard_of(1 + rng.below(3), [(3, "ab"), (3, ""), (3, "c"), (3, "")]), 0)
+  yard = yard_of(1 + rng.below(3), [(3, "ab"), (3, ""), (3, "c"), (3, "")])
+  var trains = List<Train>(), letters = copy "abcxy".bytes
   for at in 0..5 {
     rng.shuffle(edit letters)
     wanted = train(rng.below(4), letters[..1 + rng.below(2)].utf8_lossy())
     trains.push(Train { ..wanted, name: "T{at}" })
   }
 
-  shift.list_trains(trains)
-  shift
+  shift_of(yard, trains)
 }
 
 // Tries one thing that may happen in a day. A refusal is as good a step as any.

@@ -1,5 +1,5 @@
 import random
-import ../helpers { Day, Few, picture, pull, push, train, uneven_day, yard_of }
+import ../helpers { Day, Few, can_be_assembled, picture, pull, push, train, uneven_day, yard_of }
 import ../trains { check_trains }
 import ../yard { Layout, Locomotive, Move, Track }
 
@@ -153,34 +153,19 @@ test "the Inglenook puzzle is solved" (seed: u64) {
   expect kinds(make_plan(yard, [train(0, letters[..5].utf8_lossy())])) == [[]]
 }
 
-// Tries every sequence of moves on the real Yard, and shares nothing with the planner.
-fn can_be_assembled(start: Yard, trains: [Train]) -> Bool {
-  var to_visit: List<Yard> = [start], seen = Set.of([picture(start)])
-  while to_visit.pop() is some(yard) {
-    if yard.locomotive.wagons.is_empty() and trains.all(train => train.stands_in(yard)) {
-      return true
-    }
-
-    for track in 0..yard.tracks.size {
-      // The trains that stand at the start mustn't be touched.
-      if trains.any(train => train.track == "{track}" and train.stands_in(start)) { continue }
-      for move in [pull(track, 1), push(track, 1)] {
-        next = yard.after([move]) catch _ { continue }
-        if seen.add(picture(next)) { to_visit.push(next) }
-      }
-    }
-  }
-
-  false
-}
-
 test "in a small yard, every train is planned whenever that's possible" (seed: u64) {
   var rng = random.new(seed)
   (limit, tracks, train_count) = (1 + rng.below(3), 2 + rng.below(2), 1 + rng.below(2))
   Day { yard, trains } =
     random_day(seed, limit, List.filled(tracks, 3), 4 + rng.below(2), train_count, 1 + rng.below(2))
   is_planned = make_plan(yard, trains).problems.all(problems => problems.is_empty())
-  expect is_planned == can_be_assembled(yard, trains)
+
+  // The trains that stand at the start mustn't be touched.
+  open = List.filled_by(yard.tracks.size, track => Size(track)).filter(track => {
+    not trains.any(train => train.track == "{track}" and train.stands_in(yard))
+  })
+
+  expect is_planned == can_be_assembled(yard, trains, open)
 }
 
 test "wherever the crew stops, the rest is planned and no ready train is touched" (

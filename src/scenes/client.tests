@@ -70,9 +70,7 @@ pub fn statuses_in(reply: Reply) -> List<Text> {
 }
 
 pub data ShownMove { direction: Text, track: Text, count: Int }
-
 pub data ShownTrain { name: Text }
-
 pub data ShownPlan is Json { id: Text, moves: List<ShownMove>, planned: List<ShownTrain> }
 
 pub fn moves_in(reply: Reply) -> Text {

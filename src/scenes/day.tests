@@ -47,7 +47,7 @@ pub fn start_day(layout: Layout, trains: List<Train>) -> Team {
   team
 }
 
-// These three return the plan's address.
+// These two return the plan's address.
 pub fn Team.make_plan(self) -> Text { "/plans/{@dispatcher.post("/plans", "").text_at("id")}" }
 
 pub fn Team.accept_plan(self) -> Text {
@@ -59,8 +59,8 @@ pub fn Team.accept_plan(self) -> Text {
 // Makes and accepts a plan. The crew then makes all of its moves, or stops after `last_move`.
 pub fn Team.work(self, last_move: Int? = none) {
   address = @accept_plan()
-  expect report(@crew, address, last_move else @crew.get(address).int_at("moves.size")).status()
-    == 200
+  reported = last_move else @crew.get(address).int_at("moves.size")
+  expect report(@crew, address, reported).status() == 200
 }
 
 // Sets up a day in which "ba" can be assembled and "x" can't, and returns its plan's address.

@@ -28,6 +28,7 @@ const still_working_after_2 = `{"last_completed_move":2,"still_working":true}`
 
 const not_planned_yet = `[{"kind":"not_planned_yet"}]`
 
+// The crew reports move 2 of a new plan, and goes on working. Returns the plan's address.
 fn Team.get_under_way(self) -> Text {
   address = @accept_plan()
   expect @crew.post("{address}/report", still_working_after_2).status() == 200
