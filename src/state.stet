@@ -41,17 +41,11 @@ pub State is saved_state.Stored {
   fn rules(before: State, after: State, edit tx: Tx) {
     State { jobs, shift, register } = after  // A new field won't compile until it's listed here.
 
+    // Keep at least one rule here. Without a `proved require` of its own, this function wouldn't
+    // pass on those of the groups below for each route to prove.
     by_admin = tx.role >= access.admin_role or jobs.all_changes(before.jobs, (_, _, _) => false)
     kept_by_admin = tx.keeps_rule("only the admin gives out jobs", by_admin)
     proved require kept_by_admin
-
-    only_grows = register.all_changes(
-      before.register,
-      (revision, was, _) => was is none and revision == shift.revision,
-    )
-    kept_register =
-      tx.keeps_rule("the register only gains an entry for the present revision", only_grows)
-    proved require kept_register
 
     new_entry = if before.register.has(shift.revision) {
       none
@@ -59,63 +53,89 @@ pub State is saved_state.Stored {
       register.get(shift.revision)
     }
 
-    // Shift's methods keep these two, but a route could put a whole other Shift in its place.
-    is_revised = shift.revision > before.shift.revision
-      or (shift.revision == before.shift.revision and shift.yard == before.shift.yard)
-    kept_revision = tx.keeps_rule("the revision goes up whenever the yard changes", is_revised)
-    proved require kept_revision
-
-    is_plan_kept = keeps_crew_plan(before.shift, shift, is_traffic: new_entry is not none)
-    kept_plan = tx.keeps_rule("a crew at work keeps its plan", is_plan_kept)
-    proved require kept_plan
-
-    // An arrival or a departure is held to exactly what its entry says, in place of the rules
-    // below.
+    rules_for_every_change(before, after, edit tx, is_traffic: new_entry is not none)
     if new_entry is some(entry) {
-      may_register = before.allows(tx.user_id, :record_traffic)
-      kept_traffic = tx.keeps_rule("only a dispatcher or a foreman records traffic", may_register)
-      proved require kept_traffic
-
-      is_true = entry.time == tx.now and entry.accounts_for(before.shift, shift)
-      kept_entry = tx.keeps_rule("an entry says just what was changed, and when", is_true)
-      proved require kept_entry
-      return
+      rules_for_traffic(before, shift, entry, edit tx)
+    } else {
+      rules_for_yard(before, shift, edit tx)
+      rules_for_plan(before, shift, edit tx)
+      rules_for_trains(before, shift, edit tx)
     }
-
-    // With no entry, only recording the yard can add or lose a wagon, and that leaves no plan.
-    if not tx.skips_proof {
-      proved require shift.work is none or shift.yard.is_rearranged(before.shift.yard)
-    }
-
-    yard_action: Action = if before.shift.is_crew_at_work() { :report_moves } else { :record_yard }
-    is_same_yard = shift.yard == before.shift.yard and shift.revision == before.shift.revision
-    may_change_yard = is_same_yard or before.allows(tx.user_id, yard_action)
-    kept_yard = tx.keeps_rule("the yard is changed only by those whose job it is", may_change_yard)
-    proved require kept_yard
-
-    is_work_changed = shift.work != before.shift.work
-    has_been_accepted = shift.work is some(work) and work.stage is not :proposed
-    may_propose = not is_work_changed or has_been_accepted or before.allows(tx.user_id, :make_plan)
-    kept_proposing =
-      tx.keeps_rule("only a dispatcher or a foreman makes or drops a plan", may_propose)
-    proved require kept_proposing
-
-    // With no crew at work, nothing but an acceptance can lead to another accepted plan.
-    is_newly_accepted = is_work_changed and has_been_accepted and not before.shift.is_crew_at_work()
-    may_accept = not is_newly_accepted or before.allows(tx.user_id, :accept_plan)
-    kept_accepting = tx.keeps_rule("only a foreman accepts a plan", may_accept)
-    proved require kept_accepting
-
-    is_reported = before.shift.is_crew_at_work() and shift != before.shift
-    may_report = not is_reported or before.allows(tx.user_id, :report_moves)
-    kept_reporting = tx.keeps_rule("only the crew or a foreman reports moves", may_report)
-    proved require kept_reporting
-
-    may_change_trains =
-      shift.trains == before.shift.trains or before.allows(tx.user_id, :list_trains)
-    kept_trains = tx.keeps_rule("only a dispatcher lists the trains", may_change_trains)
-    proved require kept_trains
   }
+}
+
+fn rules_for_every_change(before: State, after: State, edit tx: Tx, is_traffic: Bool) {
+  shift = after.shift
+  only_grows = after.register.all_changes(
+    before.register,
+    (revision, was, _) => was is none and revision == shift.revision,
+  )
+  kept_register =
+    tx.keeps_rule("the register only gains an entry for the present revision", only_grows)
+  proved require kept_register
+
+  // Shift's methods keep these two, but a route could put a whole other Shift in its place.
+  is_revised = shift.revision > before.shift.revision
+    or (shift.revision == before.shift.revision and shift.yard == before.shift.yard)
+  kept_revision = tx.keeps_rule("the revision goes up whenever the yard changes", is_revised)
+  proved require kept_revision
+
+  is_plan_kept = keeps_crew_plan(before.shift, shift, is_traffic)
+  kept_plan = tx.keeps_rule("a crew at work keeps its plan", is_plan_kept)
+  proved require kept_plan
+}
+
+// An arrival or a departure may change the yard, the plan and the trains at once. So it's held to
+// exactly what its entry says, in place of the rules for each of those.
+fn rules_for_traffic(before: State, shift: Shift, entry: Entry, edit tx: Tx) {
+  may_register = before.allows(tx.user_id, :record_traffic)
+  kept_traffic = tx.keeps_rule("only a dispatcher or a foreman records traffic", may_register)
+  proved require kept_traffic
+
+  is_true = entry.time == tx.now and entry.accounts_for(before.shift, shift)
+  kept_entry = tx.keeps_rule("an entry says just what was changed, and when", is_true)
+  proved require kept_entry
+}
+
+fn rules_for_yard(before: State, shift: Shift, edit tx: Tx) {
+  // With no entry, only recording the yard can add or lose a wagon, and that leaves no plan. This
+  // is only proved, as `is_rearranged` can't run. So it needs the exception that `keeps_rule` makes
+  // for tests that break rules on purpose. package.stet lets no route skip a proof.
+  if not tx.skips_proof {
+    proved require shift.work is none or shift.yard.is_rearranged(before.shift.yard)
+  }
+
+  yard_action: Action = if before.shift.is_crew_at_work() { :report_moves } else { :record_yard }
+  is_same_yard = shift.yard == before.shift.yard and shift.revision == before.shift.revision
+  may_change_yard = is_same_yard or before.allows(tx.user_id, yard_action)
+  kept_yard = tx.keeps_rule("the yard is changed only by those whose job it is", may_change_yard)
+  proved require kept_yard
+}
+
+fn rules_for_plan(before: State, shift: Shift, edit tx: Tx) {
+  is_work_changed = shift.work != before.shift.work
+  has_been_accepted = shift.work is some(work) and work.stage is not :proposed
+  may_propose = not is_work_changed or has_been_accepted or before.allows(tx.user_id, :make_plan)
+  kept_proposing =
+    tx.keeps_rule("only a dispatcher or a foreman makes or drops a plan", may_propose)
+  proved require kept_proposing
+
+  // With no crew at work, nothing but an acceptance can lead to another accepted plan.
+  is_newly_accepted = is_work_changed and has_been_accepted and not before.shift.is_crew_at_work()
+  may_accept = not is_newly_accepted or before.allows(tx.user_id, :accept_plan)
+  kept_accepting = tx.keeps_rule("only a foreman accepts a plan", may_accept)
+  proved require kept_accepting
+
+  is_reported = before.shift.is_crew_at_work() and shift != before.shift
+  may_report = not is_reported or before.allows(tx.user_id, :report_moves)
+  kept_reporting = tx.keeps_rule("only the crew or a foreman reports moves", may_report)
+  proved require kept_reporting
+}
+
+fn rules_for_trains(before: State, shift: Shift, edit tx: Tx) {
+  may_change_trains = shift.trains == before.shift.trains or before.allows(tx.user_id, :list_trains)
+  kept_trains = tx.keeps_rule("only a dispatcher lists the trains", may_change_trains)
+  proved require kept_trains
 }
 
 // Only traffic may bring the plan's trains up to date.

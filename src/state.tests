@@ -1,6 +1,6 @@
 // These tests break each rule in `State.rules` on purpose. The routes never do, so nothing else
 // would notice if a rule were weakened or removed.
-import ./helpers { train, yard_of }
+import ./helpers { shift_of, train, yard_of }
 import ./planner/planner
 
 // Returns whether the rules let this member make the edit.
@@ -12,6 +12,13 @@ fn is_allowed(before: State, user_id: Str, make_edit: fn(edit State)) -> Bool {
   tx.broken_rule is none
 }
 
+// A public route's changes are made for "".
+const users: List<Text> = ["admin", "dispatcher", "foreman", "crew", ""]
+
+fn who_may(before: State, make_edit: fn(edit State)) -> List<Text> {
+  users.filter(user_id => is_allowed(before, user_id, make_edit))
+}
+
 // Each member's id is the name of their job.
 fn staffed() -> State {
   var state = State {}
@@ -20,66 +27,59 @@ fn staffed() -> State {
 }
 
 test "only the admin gives out jobs" {
-  user_id = each("admin", "dispatcher", "foreman", "crew", "")
-  is_promoted = is_allowed(staffed(), user_id, state => state.jobs.put("crew", :foreman))
-  expect is_promoted == (user_id == "admin")
+  allowed = who_may(staffed(), state => state.jobs.put("crew", :foreman))
+  expect allowed == ["admin"]
 }
 
 test "only a dispatcher or a foreman records the yard" {
-  user_id = each("admin", "dispatcher", "foreman", "crew", "")
-  is_recorded = is_allowed(staffed(), user_id, state => {
+  allowed = who_may(staffed(), state => {
     state.shift.record_yard(yard_of(1, [(1, "a")]), 0) catch _ { panic("it was refused") }
   })
 
-  expect is_recorded == (user_id is "dispatcher" | "foreman")
+  expect allowed == ["dispatcher", "foreman"]
 }
 
 test "only a dispatcher lists the trains" {
-  user_id = each("admin", "dispatcher", "foreman", "crew", "")
-  is_listed = is_allowed(staffed(), user_id, state => {
+  allowed = who_may(staffed(), state => {
     state.shift.list_trains([train(0, "a")]) catch _ { panic("it was refused") }
   })
 
-  expect is_listed == (user_id == "dispatcher")
+  expect allowed == ["dispatcher"]
 }
 
 fn with_proposed_plan() -> State {
   var state = staffed()
-  state.shift.record_yard(yard_of(1, [(1, "a"), (1, "")]), 0)
-  state.shift.list_trains([train(1, "a")])
+  state.shift = shift_of(yard_of(1, [(1, "a"), (1, "")]), [train(1, "a")])
   state.shift.propose("p", planner.make_plan(state.shift.yard, state.shift.trains))
   state
 }
 
 test "only a dispatcher or a foreman makes a plan" {
-  user_id = each("admin", "dispatcher", "foreman", "crew", "")
-  is_proposed = is_allowed(with_proposed_plan(), user_id, state => {
+  allowed = who_may(with_proposed_plan(), state => {
     plan = planner.make_plan(state.shift.yard, state.shift.trains)
     state.shift.propose("q", plan) catch _ { panic("it was refused") }
   })
 
-  expect is_proposed == (user_id is "dispatcher" | "foreman")
+  expect allowed == ["dispatcher", "foreman"]
 }
 
 test "only a foreman accepts a plan" {
-  user_id = each("admin", "dispatcher", "foreman", "crew", "")
-  is_accepted = is_allowed(with_proposed_plan(), user_id, state => {
+  allowed = who_may(with_proposed_plan(), state => {
     state.shift.accept("p") catch _ { panic("it was refused") }
   })
 
-  expect is_accepted == (user_id == "foreman")
+  expect allowed == ["foreman"]
 }
 
 test "only the crew or a foreman reports moves" {
   var before = with_proposed_plan()
   before.shift.accept("p")
-  user_id = each("admin", "dispatcher", "foreman", "crew", "")
   last_move = each(0, 1)  // Reporting 0 calls the plan off, though the yard doesn't change.
-  is_reported = is_allowed(before, user_id, state => {
+  allowed = who_may(before, state => {
     state.shift.report("p", last_move, false) catch _ { panic("it was refused") }
   })
 
-  expect is_reported == (user_id is "crew" | "foreman")
+  expect allowed == ["foreman", "crew"]
 }
 
 test "only a foreman can put a crew back to work" {
@@ -87,8 +87,7 @@ test "only a foreman can put a crew back to work" {
   before.shift.accept("p")
   at_work = copy before.shift
   before.shift.report("p", 0, false)
-  user_id = each("admin", "dispatcher", "foreman", "crew", "")
-  expect is_allowed(before, user_id, state => state.shift = at_work) == (user_id == "foreman")
+  expect who_may(before, state => state.shift = at_work) == ["foreman"]
 }
 
 test "only a foreman can accept a plan under the id of one that was stopped" {
@@ -99,25 +98,22 @@ test "only a foreman can accept a plan under the id of one that was stopped" {
   finished.propose("p", finished.next_plan())
   finished.accept("p")
   finished.report("p", 2, false)
-  user_id = each("admin", "dispatcher", "foreman", "crew", "")
-  expect is_allowed(before, user_id, state => state.shift = finished) == (user_id == "foreman")
+  expect who_may(before, state => state.shift = finished) == ["foreman"]
 }
 
 test "only a dispatcher or a foreman drops a plan" {
   before = with_proposed_plan()
   var dropped = copy before.shift
   dropped.list_trains(dropped.trains)
-  user_id = each("admin", "dispatcher", "foreman", "crew", "")
-  is_dropped = is_allowed(before, user_id, state => state.shift = dropped)
-  expect is_dropped == (user_id is "dispatcher" | "foreman")
+  allowed = who_may(before, state => state.shift = dropped)
+  expect allowed == ["dispatcher", "foreman"]
 }
 
 test "only a dispatcher or a foreman raises the revision of a yard that's unchanged" {
   var revised = Shift.new()
   revised.record_yard(revised.yard, 0)
-  user_id = each("admin", "dispatcher", "foreman", "crew", "")
-  is_revised = is_allowed(staffed(), user_id, state => state.shift = revised)
-  expect is_revised == (user_id is "dispatcher" | "foreman")
+  allowed = who_may(staffed(), state => state.shift = revised)
+  expect allowed == ["dispatcher", "foreman"]
 }
 
 test "nobody can change the yard without raising its revision" {
@@ -147,8 +143,8 @@ test "nobody can take a plan from a crew that's at work" {
 // "a" is ready, and the crew is at work on "b".
 fn with_ready_train() -> State {
   var state = staffed()
-  state.shift.record_yard(yard_of(1, [(1, "a"), (1, "b"), (1, ""), (1, "")]), 0)
-  state.shift.list_trains([train(0, "a"), train(2, "b")])
+  state.shift =
+    shift_of(yard_of(1, [(1, "a"), (1, "b"), (1, ""), (1, "")]), [train(0, "a"), train(2, "b")])
   state.shift.propose("p", state.shift.next_plan())
   state.shift.accept("p")
   state
@@ -162,9 +158,8 @@ fn with_departure() -> State {
 
 test "only a dispatcher or a foreman records traffic" {
   after = with_departure()
-  user_id = each("admin", "dispatcher", "foreman", "crew", "")
-  is_recorded = is_allowed(with_ready_train(), user_id, state => state = copy after)
-  expect is_recorded == (user_id is "dispatcher" | "foreman")
+  allowed = who_may(with_ready_train(), state => state = copy after)
+  expect allowed == ["dispatcher", "foreman"]
 }
 
 test "an entry has to say just what was changed" {
