@@ -96,60 +96,62 @@ pub fn still_reported(before: [Problem], take left: List<Problem>) -> List<Probl
   left
 }
 
-// A train's place in the queue for tracks and wagons. Those that are marked in `ahead` come first,
-// and otherwise they're in the list's order.
-spec fn place_of(trains: [Train], at: Int, ahead: [Bool]) -> Int {
+// A train's rank in the queue for tracks and wagons. The check goes down the list twice: first for
+// the trains that are `ahead`, and then for the others.
+spec fn rank_of(trains: [Train], at: Int, ahead: [Bool]) -> Int {
   if ahead.get(at) == true { at } else { trains.size + at }
 }
 
-// One of the trains that come before `place` in that queue has no problems, and clashes with this.
+// One of the trains that come before `rank` in that queue has no problems, and clashes with this.
 spec fn Train.loses_to(
   self,
   trains: [Train],
   problems: [List<Problem>],
   ahead: [Bool],
-  place: Int,
+  rank: Int,
 ) -> Bool {
   any at, other in trains {
-    place_of(trains, at, ahead) < place and problems.get(at)?.size == 0 and @clashes_with(other)
+    rank_of(trains, at, ahead) < rank and problems.get(at)?.size == 0 and @clashes_with(other)
   }
 }
 
-// Each train that comes before `place` has no problems just when it suits the yard, and loses
+// Each train that comes before `rank` has no problems just when it suits the yard, and loses
 // nothing to one ahead of it.
-spec fn are_checked(
+spec fn are_checked_before(
   trains: [Train],
   problems: [List<Problem>],
   yard: Yard,
   ahead: [Bool],
-  place: Int,
+  rank: Int,
 ) -> Bool {
   problems.size == trains.size and every at, train in trains {
-    own_place = place_of(trains, at, ahead)
-    passes = train.suits(yard) and not train.loses_to(trains, problems, ahead, own_place)
-    if own_place < place { problems[at].is_empty() == passes }
+    own_rank = rank_of(trains, at, ahead)
+    passes = train.suits(yard) and not train.loses_to(trains, problems, ahead, own_rank)
+    if own_rank < rank { problems[at].is_empty() == passes }
+  }
+}
+
+// The same for every train, since each of the two rounds has `trains.size` ranks.
+spec fn are_checked(trains: [Train], problems: [List<Problem>], yard: Yard, ahead: [Bool]) -> Bool {
+  are_checked_before(trains, problems, yard, ahead, 2 * trains.size)
+}
+
+// A train that passes names only what's in the yard, and shares no track or wagon with another.
+spec fn passing_trains_fit(trains: [Train], problems: [List<Problem>], yard: Yard) -> Bool {
+  problems.size == trains.size and every at, train in trains {
+    if problems[at].is_empty() {
+      train.suits(yard) and every other in 0..at {
+        if problems[other].is_empty() { not train.clashes_with(trains[other]) }
+      }
+    }
   }
 }
 
 // Returns each train's problems when there's no plan, so that those which stand complete go first.
 pub fn check_trains(trains: [Train], yard: Yard) -> List<List<Problem>> {
   claim result.size == trains.size
-  claim are_checked(
-    trains,
-    result,
-    yard,
-    trains.map(train => train.stands_in(yard)),
-    2 * trains.size,
-  )
-
-  // A train that passes names only what's in the yard, and shares no track or wagon with another.
-  claim every at, train in trains {
-    if result[at].is_empty() {
-      train.suits(yard) and every other in 0..at {
-        if result[other].is_empty() { not train.clashes_with(trains[other]) }
-      }
-    }
-  }
+  claim are_checked(trains, result, yard, trains.map(train => train.stands_in(yard)))
+  claim passing_trains_fit(trains, result, yard)
 
   // A train that stands complete passes, unless the list has an earlier copy of it.
   claim every at, train in trains {
@@ -172,25 +174,17 @@ pub fn check_trains(trains: [Train], yard: Yard) -> List<List<Problem>> {
 // first.
 pub fn check_in_turn(trains: [Train], yard: Yard, ahead: [Bool]) -> List<List<Problem>> {
   claim result.size == trains.size
-  claim are_checked(trains, result, yard, ahead, 2 * trains.size)
-
-  // A train that passes names only what's in the yard, and shares no track or wagon with another.
-  claim every at, train in trains {
-    if result[at].is_empty() {
-      train.suits(yard) and every other in 0..at {
-        if result[other].is_empty() { not train.clashes_with(trains[other]) }
-      }
-    }
-  }
+  claim are_checked(trains, result, yard, ahead)
+  claim passing_trains_fit(trains, result, yard)
 
   var bookings = Bookings.new(yard), problems = List.filled(trains.size, List<Problem>())
   for round, is_ahead in [true, false] {
     for at, train in trains {
-      spec place = round * trains.size + at
+      spec rank = round * trains.size + at
 
-      invariant are_checked(trains, problems, yard, ahead, place)
+      invariant are_checked_before(trains, problems, yard, ahead, rank)
       invariant every each in trains {
-        bookings.has_part_of(each) == each.loses_to(trains, problems, ahead, place)
+        bookings.has_part_of(each) == each.loses_to(trains, problems, ahead, rank)
       }
 
       if (ahead.get(at) == true) != is_ahead { continue }
