@@ -1,7 +1,7 @@
 // The day's work at the yard, as one value. Its methods are the only ways to change it.
 import server/store
 import ./plan { Plan, is_used_after, later_moves_are_undisturbed }
-import ./planner/planner
+import ./planner/planner { Options, make_plan }
 import ./trains {
   Problem, ProblemKind, Train, TrainWagons, check_in_turn, check_trains, max_trains,
   standing_trains_are_apart, stands_at,
@@ -209,38 +209,49 @@ pub fn Shift.next_plan(self, names: [Name] = []) -> Plan {
 
   keep_off = @yard.find_tracks(names) else fail Refusal.unknown_track
   ahead = @trains_ahead()
-  work = @work else return planner.make_plan(@yard, @trains, ahead, [], keep_off)
+  options = Options { ahead, keep_off }
+  work = @work else return make_plan(@yard, @trains, options)
   if not keep_off.any(track => @has_move_left_on(track)) {
-    return planner.make_plan(@yard, @trains, ahead, work.plan.moves[work.done..], keep_off)
+    remaining = work.plan.moves[work.done..]
+    return make_plan(@yard, @trains, Options { ..options, first_moves: remaining })
   }
 
-  afresh = planner.make_plan(@yard, @trains, ahead, [], keep_off)
+  afresh = make_plan(@yard, @trains, options)
   if not @is_set_back_by(afresh) { return afresh }
-  planner.make_plan(@yard, @trains, ahead, @moves_for_planned_trains(keep_off), keep_off)
+  first_moves = @moves_for_planned_trains(keep_off)
+  make_plan(@yard, @trains, Options { ..options, first_moves })
 }
 
-// Marks the trains that get their tracks and wagons first in a new plan. Their order doesn't
-// matter, since no two of them clash.
-fn Shift.trains_ahead(self) -> List<Bool> {
-  claim result.size == @trains.size
-  claim every at, is_ahead in result { is_ahead == @goes_first(at) }
+// Returns the positions of the trains that get their tracks and wagons first in a new plan. Their
+// order doesn't matter, since no two of them clash.
+fn Shift.trains_ahead(self) -> List<Size> {
+  claim every at in result { at < @trains.size }
+  claim every at, _ in @trains { result.has(at) == @goes_first(at) }
 
-  @standings().map(standing => match standing.status {
-    :ready => true
-    :waiting => @work is not none
-    :no_plan => false
-  })
+  var ahead = List<Size>()
+  for at, standing in @standings() {
+    is_ahead = match standing.status {
+      :ready => true
+      :waiting => @work is not none
+      :no_plan => false
+    }
+
+    if is_ahead { ahead.push(at) }
+  }
+
+  ahead
 }
 
 // Assembles just the trains that have a plan, so that no other takes their tracks, wagons or room.
 fn Shift.moves_for_planned_trains(self, keep_off: [Size]) -> List<Move> {
-  var planned = List<Train>(), waiting = List<Name>()
+  var planned = List<Train>(), waiting = List<Size>()
   for at, standing in @standings() {
-    if standing.status is not :no_plan { planned.push(@trains[at]) }
-    if standing.status is :waiting { waiting.push(@trains[at].name) }
+    if standing.status is :no_plan { continue }
+    if standing.status is :waiting { waiting.push(planned.size) }
+    planned.push(@trains[at])
   }
 
-  plan = planner.make_plan(@yard, planned, keep_off: keep_off, may_disturb: waiting)
+  plan = make_plan(@yard, planned, Options { keep_off, may_disturb: waiting })
   for at, train in plan.trains {
     if plan.problems[at].first() is some(problem) {
       fail WouldLosePlan { train: train.name, problem: problem.kind }

@@ -98,8 +98,8 @@ pub fn still_reported(before: [Problem], take left: List<Problem>) -> List<Probl
 
 // A train's rank in the queue for tracks and wagons. The check goes down the list twice: first for
 // the trains that are `ahead`, and then for the others.
-spec fn rank_of(trains: [Train], at: Int, ahead: [Bool]) -> Int {
-  if ahead.get(at) == true { at } else { trains.size + at }
+spec fn rank_of(trains: [Train], at: Size, ahead: [Size]) -> Int {
+  if ahead.has(at) { at } else { trains.size + at }
 }
 
 // One of the trains that come before `rank` in that queue has no problems, and clashes with this.
@@ -107,7 +107,7 @@ spec fn Train.loses_to(
   self,
   trains: [Train],
   problems: [List<Problem>],
-  ahead: [Bool],
+  ahead: [Size],
   rank: Int,
 ) -> Bool {
   any at, other in trains {
@@ -121,7 +121,7 @@ spec fn are_checked_before(
   trains: [Train],
   problems: [List<Problem>],
   yard: Yard,
-  ahead: [Bool],
+  ahead: [Size],
   rank: Int,
 ) -> Bool {
   problems.size == trains.size and every at, train in trains {
@@ -132,7 +132,7 @@ spec fn are_checked_before(
 }
 
 // The same for every train, since each of the two rounds has `trains.size` ranks.
-spec fn are_checked(trains: [Train], problems: [List<Problem>], yard: Yard, ahead: [Bool]) -> Bool {
+spec fn are_checked(trains: [Train], problems: [List<Problem>], yard: Yard, ahead: [Size]) -> Bool {
   are_checked_before(trains, problems, yard, ahead, 2 * trains.size)
 }
 
@@ -147,10 +147,22 @@ spec fn passing_trains_fit(trains: [Train], problems: [List<Problem>], yard: Yar
   }
 }
 
+// Returns the positions in the list of the trains that stand complete.
+pub fn complete_trains(trains: [Train], yard: Yard) -> List<Size> {
+  claim every at, train in trains { result.has(at) == train.stands_in(yard) }
+
+  var complete = List<Size>()
+  for at, train in trains {
+    if train.stands_in(yard) { complete.push(at) }
+  }
+
+  complete
+}
+
 // Returns each train's problems when there's no plan, so that those which stand complete go first.
 pub fn check_trains(trains: [Train], yard: Yard) -> List<List<Problem>> {
   claim result.size == trains.size
-  claim are_checked(trains, result, yard, trains.map(train => train.stands_in(yard)))
+  claim are_checked(trains, result, yard, complete_trains(trains, yard))
   claim passing_trains_fit(trains, result, yard)
 
   // A train that stands complete passes, unless the list has an earlier copy of it.
@@ -167,12 +179,12 @@ pub fn check_trains(trains: [Train], yard: Yard) -> List<List<Problem>> {
     }
   }
 
-  check_in_turn(trains, yard, trains.map(train => train.stands_in(yard)))
+  check_in_turn(trains, yard, complete_trains(trains, yard))
 }
 
-// Returns each train's problems. Those that are marked in `ahead` get their tracks and wagons
+// Returns each train's problems. Those whose positions are in `ahead` get their tracks and wagons
 // first.
-pub fn check_in_turn(trains: [Train], yard: Yard, ahead: [Bool]) -> List<List<Problem>> {
+pub fn check_in_turn(trains: [Train], yard: Yard, ahead: [Size]) -> List<List<Problem>> {
   claim result.size == trains.size
   claim are_checked(trains, result, yard, ahead)
   claim passing_trains_fit(trains, result, yard)
@@ -187,7 +199,7 @@ pub fn check_in_turn(trains: [Train], yard: Yard, ahead: [Bool]) -> List<List<Pr
         bookings.has_part_of(each) == each.loses_to(trains, problems, ahead, rank)
       }
 
-      if (ahead.get(at) == true) != is_ahead { continue }
+      if ahead.has(at) != is_ahead { continue }
       problems[at] = bookings.problems_of(train, yard)
       if problems[at].is_empty() { bookings.add(train) }
     }

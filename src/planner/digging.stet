@@ -1,6 +1,7 @@
 // Assembles a train as a shunter would: clear its track, and then dig out each wagon in turn.
 //
 // A function here that returns false has run out of room, and leaves the sketch part-way.
+// `not_onto` has the tracks that one call sets nothing down on, though it may pull from them.
 import ./sketch { Goal, Sketch, Turn }
 
 // No crew could work through more, and it bounds the time that a hopeless train takes.
@@ -37,10 +38,10 @@ fn clear(edit sketch: Sketch, goal: Goal) -> Bool {
   pull_through(edit sketch, goal.track, in_front, 0, goal.turn_at(placed), [])
 }
 
-// Makes `wagon` the last on the locomotive, and leaves nothing on the tracks in `keep_off`.
-fn fetch(edit sketch: Sketch, wagon: Turn, keep_off: [Size]) -> Bool {
+// Makes `wagon` the last on the locomotive.
+fn fetch(edit sketch: Sketch, wagon: Turn, not_onto: [Size]) -> Bool {
   if sketch.coupled.find(wagon) is some(at) {
-    return set_down(edit sketch, sketch.coupled.size - at - 1, wagon, keep_off)
+    return set_down(edit sketch, sketch.coupled.size - at - 1, wagon, not_onto)
   }
 
   (track, behind) = sketch.find(wagon) else panic("a wanted wagon is nowhere in the sketch")
@@ -50,7 +51,7 @@ fn fetch(edit sketch: Sketch, wagon: Turn, keep_off: [Size]) -> Bool {
     in_order += 1
   }
 
-  pull_through(edit sketch, track, cut.size, in_order, wagon, keep_off)
+  pull_through(edit sketch, track, cut.size, in_order, wagon, not_onto)
 }
 
 // Takes over when `fetch` has filled every other track. The train's own track then holds what's in
@@ -100,7 +101,7 @@ fn pull_through(
   count: Size,
   together: Size,
   next: Turn,
-  keep_off: [Size],
+  not_onto: [Size],
 ) -> Bool {
   var left = count
   while left > sketch.room_on_locomotive() {
@@ -108,7 +109,7 @@ fn pull_through(
       pulled = min(left - together, sketch.room_on_locomotive())
       sketch.pull(track, pulled)
       left -= pulled
-    } else if not set_down_once(edit sketch, sketch.coupled.size, next, keep_off + [track]) {
+    } else if not set_down_once(edit sketch, sketch.coupled.size, next, not_onto + [track]) {
       return false
     }
   }
@@ -118,10 +119,10 @@ fn pull_through(
 }
 
 // Leaves the locomotive's last `count` wagons wherever they're least in the way.
-internal fn set_down(edit sketch: Sketch, count: Size, next: Turn, keep_off: [Size]) -> Bool {
+internal fn set_down(edit sketch: Sketch, count: Size, next: Turn, not_onto: [Size]) -> Bool {
   kept = sketch.coupled.size - count
   while sketch.coupled.size > kept {
-    if not set_down_once(edit sketch, sketch.coupled.size - kept, next, keep_off) { return false }
+    if not set_down_once(edit sketch, sketch.coupled.size - kept, next, not_onto) { return false }
   }
 
   true
@@ -129,11 +130,11 @@ internal fn set_down(edit sketch: Sketch, count: Size, next: Turn, keep_off: [Si
 
 // Leaves up to `count` wagons in one push. A track that's needed now is the last resort. Of the
 // others it prefers one that takes them all, and then the one that's needed latest.
-fn set_down_once(edit sketch: Sketch, count: Size, next: Turn, keep_off: [Size]) -> Bool {
+fn set_down_once(edit sketch: Sketch, count: Size, next: Turn, not_onto: [Size]) -> Bool {
   var choices = List<(Bool, Int, Turn, Size)>()
   for track, siding in sketch.sidings {
     taken = min(count, siding.room())
-    if taken == 0 or keep_off.has(track) { continue }
+    if taken == 0 or not_onto.has(track) { continue }
     needed_at = min(siding.wanted_from, siding.wagons.min() else siding.wanted_from)
     choices.push((needed_at > next, taken, needed_at, track))
   }

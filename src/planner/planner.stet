@@ -10,26 +10,31 @@ import ./sketch { Goal, Siding, Sketch, Turn, unwanted }
 // Once a plan is this long, the trains that remain have to wait for the next.
 const max_moves = 50_000
 
-// The trains that are marked in `ahead` get their tracks and wagons first, and then the rest in the
-// list's order. Those in `may_disturb` may lend their tracks, even if they stand complete.
-//
-// The plan begins with `first_moves`, which have to be legal, though the last may merge with those
-// that follow. It keeps the trains that pass the check and are then standing, and goes on to
-// assemble the others. No move, even of the first, may use a track in `keep_off`.
-pub fn make_plan(
-  start: Yard,
-  trains: [Train],
-  ahead: [Bool] = [],
-  first_moves: [Move] = [],
-  keep_off: [Size] = [],
-  may_disturb: [Name] = [],
-) -> Plan {
-  claim result.start == start and result.trains == trains and result.keep_off == keep_off
+// A train is given by its position in the list, and a track by its position in the yard.
+pub data Options {
+  // These trains get their tracks and wagons first, and then the rest in the list's order.
+  ahead: [Size] = [],
 
+  // These trains may lend their tracks as room, even if they stand complete.
+  may_disturb: [Size] = [],
+
+  // The plan begins with these, which have to be legal. The last may merge with those that follow.
+  first_moves: [Move] = [],
+
+  // No move may use these tracks, even one of `first_moves`.
+  keep_off: [Size] = [],
+}
+
+// The plan keeps the trains that pass the check and are standing after its first moves, and goes on
+// to assemble the others.
+pub fn make_plan(start: Yard, trains: [Train], options: Options = Options {}) -> Plan {
+  claim result.start == start and result.trains == trains and result.keep_off == options.keep_off
+
+  Options { ahead, first_moves, keep_off, .. } = options
   yard = start.after(first_moves) catch fault { panic("a first move can't be made: {fault}") }
   var problems = check_in_turn(trains, start, ahead)
   report_kept_off(edit problems, yard, trains, keep_off)
-  (so_far, goals) = sketch_of(yard, trains, problems, keep_off, may_disturb)
+  (so_far, goals) = sketch_of(yard, trains, problems, options)
   var planner = Planner { sketch: Sketch { ..so_far, moves: first_moves } }
   for at, goal in goals {
     if planner.add_train(goal) is some(kind) {
@@ -69,16 +74,16 @@ fn sketch_of(
   yard: Yard,
   trains: [Train],
   problems: [List<Problem>],
-  keep_off: [Size],
-  may_disturb: [Name],
+  options: Options,
 ) -> (Sketch, Map<Size, Goal>) {
+  Options { keep_off, may_disturb, .. } = options
   var sidings = yard.tracks.map(track => Siding { wagons: [], capacity: track.capacity })
   var turns = Map<Name, Turn>(), goals = Map<Size, Goal>()
   for at, train in trains {
     if not problems[at].is_empty() { continue }
     track = yard.tracks.find_where(track => track.name == train.track)
       else panic("the train passed its check")
-    if train.stands_in(yard) and (keep_off.has(track) or not may_disturb.has(train.name)) {
+    if train.stands_in(yard) and (keep_off.has(track) or not may_disturb.has(at)) {
       sidings[track].is_closed = true
     } else {
       goals[at] = Goal { track, first: Turn(turns.size), size: train.wagons.size }

@@ -1,6 +1,6 @@
 import random
 import ../helpers { Day, Few, can_be_assembled, picture, pull, push, train, uneven_day, yard_of }
-import ../trains { check_trains }
+import ../trains { check_trains, complete_trains }
 import ../yard { Layout, Locomotive, Move, Track }
 
 fn kinds(plan: Plan) -> List<List<ProblemKind>> {
@@ -56,7 +56,7 @@ test "the last carried-over move merges with the next on its track, and so on ba
     (train(1, "b"), moves([pull(0, 2), push(1, 1), push(2, 1)])),
     (train(1, "abc"), moves([pull(0, 3), push(1, 3)])),
   )
-  expect make_plan(yard, [wanted], first_moves: first_moves).moves == expected
+  expect make_plan(yard, [wanted], Options { first_moves }).moves == expected
 }
 
 test "a yard with no locomotive gets no moves" {
@@ -196,8 +196,8 @@ test "once a plan has 50,000 moves, the other trains are reported" {
   expect kinds(plan)[0] == [] and kinds(plan)[49] == [:plan_too_long]
 
   // Moves that are carried over count too, so a plan grows only as the crew works it off.
-  expect make_plan(yard, trains, first_moves: plan.moves) == plan
-  rest = make_plan(plan.planned_yard(40_000), trains, first_moves: plan.moves[40_000..])
+  expect make_plan(yard, trains, Options { first_moves: plan.moves }) == plan
+  rest = make_plan(plan.planned_yard(40_000), trains, Options { first_moves: plan.moves[40_000..] })
   expect kinds(rest)[49] == []
 }
 
@@ -207,7 +207,7 @@ test "any yard and list gets a plan, which spares the trains that are ready" (
 ) {
   set_time_limit(120s)
   Day { yard, trains } = uneven_day(seed, capacities)
-  plan = make_plan(yard, trains, ahead: trains.map(train => train.stands_in(yard)))
+  plan = make_plan(yard, trains, Options { ahead: complete_trains(trains, yard) })
   for at, problems in check_trains(trains, yard) {
     if problems.is_empty() and trains[at].stands_in(yard) { expect plan.ready_after(at) == 0 }
     is_ready = plan.is_ready(at, plan.moves.size) and plan.trains[at].stands_in(end_of(plan))
@@ -227,19 +227,19 @@ test "any yard and list gets a plan, which spares the trains that are ready" (
 test "a train that needs a kept-off track is reported, and still has its track and its wagons" {
   yard = yard_of(2, [(3, "ab"), (3, ""), (3, "c"), (3, "")])
   trains = [train(1, "ca"), train(1, "b"), train(3, "c"), train(0, "x")]
-  plan = make_plan(yard, trains, keep_off: [each(0, 1, 2)])
+  plan = make_plan(yard, trains, Options { keep_off: [each(0, 1, 2)] })
   expect kinds(plan) == [[:track_kept_off], [:track_taken], [:wagon_taken], [:unknown_wagon]]
   expect plan.moves == []
 }
 
 test "a train on a kept-off track is planned only if it stands complete" {
   yard = yard_of(2, [(3, "ab"), (3, "cd"), (3, "")])
-  plan = make_plan(yard, [train(0, "ab"), train(1, "d")], keep_off: [0, 1])
+  plan = make_plan(yard, [train(0, "ab"), train(1, "d")], Options { keep_off: [0, 1] })
   expect kinds(plan) == [[], [:track_kept_off]] and plan.ready_after(0) == 0
 }
 
 test "wagons stay on the locomotive if only a kept-off track has room" {
-  plan = make_plan(yard_of(2, [(1, ""), (3, "")], coupled: "ab"), [], keep_off: [1])
+  plan = make_plan(yard_of(2, [(1, ""), (3, "")], coupled: "ab"), [], Options { keep_off: [1] })
   expect picture(end_of(plan)) == "a: b|"
 }
 
@@ -253,7 +253,7 @@ test "keeping off a track is like planning in a yard that doesn't have it" (
   var layout = yard.layout()
   layout.tracks.insert(place, Track { name: "Inbound", capacity: 9, wagons: ["900"] })
   (plan, without) =
-    (make_plan(Yard.new(layout), trains, keep_off: [place]), make_plan(yard, trains))
+    (make_plan(Yard.new(layout), trains, Options { keep_off: [place] }), make_plan(yard, trains))
   expect plan.problems == without.problems
   expect plan.moves
     == without.moves.map(move => Move { ..move, track: move.track + Int(move.track >= place) })
