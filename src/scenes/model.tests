@@ -108,7 +108,7 @@ fn Model.plan_off(edit self, by: TestClient, track: TrackAt) {
   if @stage == "accepted" {
     expect refusal_in(reply) == "409 crew_at_work"
   } else if at_risk.any(other => @needs(other, track) or reply.status() != 201) {
-    // Whether the other tracks have enough room is tested in shift.tests.
+    // Whether the other tracks have enough room is tested in shift/planning.tests.
     expect refusal_in(reply) == "409 train_would_lose_plan"
   } else {
     expect reply.status() == 201
