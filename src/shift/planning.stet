@@ -59,6 +59,15 @@ pub fn Shift.next_plan(self, names: [Name] = []) -> Plan {
   make_plan(@yard, @trains, Options { ..options, first_moves })
 }
 
+// A waiting train is planned only if there's a plan. With none, it has merely passed the check.
+fn Shift.is_ready_or_planned(self, standing: Standing) -> Bool {
+  match standing.status {
+    :ready => true
+    :waiting => @work is not none
+    :no_plan => false
+  }
+}
+
 // Returns the positions of the trains that get their tracks and wagons first in a new plan. Their
 // order doesn't matter, since no two of them clash.
 fn Shift.trains_ahead(self) -> List<Size> {
@@ -67,13 +76,7 @@ fn Shift.trains_ahead(self) -> List<Size> {
 
   var ahead = List<Size>()
   for at, standing in @standings() {
-    is_ahead = match standing.status {
-      :ready => true
-      :waiting => @work is not none
-      :no_plan => false
-    }
-
-    if is_ahead { ahead.push(at) }
+    if @is_ready_or_planned(standing) { ahead.push(at) }
   }
 
   ahead
@@ -83,7 +86,7 @@ fn Shift.trains_ahead(self) -> List<Size> {
 fn Shift.moves_for_planned_trains(self, keep_off: [Size]) -> List<Move> {
   var planned = List<Train>(), waiting = List<Size>()
   for at, standing in @standings() {
-    if standing.status is :no_plan { continue }
+    if not @is_ready_or_planned(standing) { continue }
     if standing.status is :waiting { waiting.push(planned.size) }
     planned.push(@trains[at])
   }
@@ -112,11 +115,9 @@ fn Shift.is_set_back_by(self, plan: Plan) -> Bool {
   }
 
   for at, standing in @standings() {
-    match standing.status {
-      :ready => if plan.ready_after(at) != 0 { return true }
-      :waiting => if @work is not none and plan.ready_after(at) is none { return true }
-      :no_plan => {}
-    }
+    if not @is_ready_or_planned(standing) { continue }
+    moves_needed = plan.ready_after(at) else return true
+    if standing.status is :ready and moves_needed > 0 { return true }
   }
 
   false
@@ -144,7 +145,7 @@ fn Shift.is_out_of_turn(self, plan: Plan) -> Bool {
   false
 }
 
-// Makes this the latest plan.
+// Makes this the latest plan. It came from an earlier reading of the shift, so it may be outdated.
 pub fn Shift.propose(edit self, id: Str, take plan: Plan) {
   claim @yard == old @yard and @revision == old @revision and @trains == old @trains
   claim succeeds
@@ -161,9 +162,14 @@ pub fn Shift.propose(edit self, id: Str, take plan: Plan) {
   }
 
   if @is_crew_at_work() { fail Refusal.crew_at_work }
-  if plan.start != @yard or not plan.traffic.is_empty() { fail Refusal.plan_outdated }
-  if plan.trains != @trains or @is_set_back_by(plan) { fail Refusal.plan_outdated }
-  if @is_out_of_turn(plan) { fail Refusal.plan_outdated }
+
+  // It has to be a new plan, for the yard and the list as they are now.
+  is_current = plan.start == @yard and plan.traffic.is_empty() and plan.trains == @trains
+  if not is_current { fail Refusal.plan_outdated }
+
+  // Even so, the latest plan may have changed meanwhile. A newer one can have a train that this
+  // lacks, and if it was dropped, its trains no longer go first.
+  if @is_set_back_by(plan) or @is_out_of_turn(plan) { fail Refusal.plan_outdated }
 
   // The ready trains stay ready.
   prove every at, standing in @standings() {
