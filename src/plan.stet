@@ -320,7 +320,8 @@ pub fn Plan.ready_trains(self, done: Size) -> List<Name> {
 
 // Takes out a train that leaves after move `done`.
 pub fn Plan.depart(edit self, train_at: Size, done: Size) {
-  require train_at < @trains.size, @is_ready(train_at, done)
+  require train_at < @trains.size
+  proved require @is_ready(train_at, done)
   claim @trains == (old @trains).without(train_at)
   claim every at, event in @traffic {
     event.after_move == ((old @traffic).get(at)?.after_move else done)

@@ -60,7 +60,7 @@ pub data WouldTakeWagon { train: Name, wagon: Name, taken_by: Name }
 
 // The arrival would leave no plan, and a train that's shown with a taken wagon would stand
 // complete.
-spec fn Shift.would_give_away_wagon(self, track: Size, wagons: [Name]) -> Bool {
+spec fn Shift.any_train_would_take_wagon(self, track: Size, wagons: [Name]) -> Bool {
   (@work is none or @has_move_left_on(track)) and any at, train in @trains {
     @standings()[at].has_wagon_taken()
       and stands_at(train, @yard, arrived(@yard.position(), track, wagons))
@@ -75,7 +75,7 @@ pub fn Shift.arrive(edit self, track_name: Str, wagons: TrainWagons) {
       and (old @yard).can_take(track, wagons)
       and not (old self).has_ready_train_on(track_name)
       and not ((old self).is_crew_at_work() and (old self).has_move_left_on(track))
-      and not (old self).would_give_away_wagon(track, wagons))
+      and not (old self).any_train_would_take_wagon(track, wagons))
   claim if succeeds { @revision == old @revision + 1 } else { self == old self }
 
   // Just these wagons come, and no others move.
@@ -100,31 +100,32 @@ pub fn Shift.arrive(edit self, track_name: Str, wagons: TrainWagons) {
     every at, was in (old self).standings() { @standings()[at].status == was.status }
   }
 
+  // Of several reasons to refuse, the first here is the one that's given.
   track = @yard.find_track(track_name) else fail Refusal.unknown_track
+  drops_plan = @has_move_left_on(track)
   if @yard.first_listed_twice(wagons) is some(wagon) { fail BadLayout.wagon_listed_twice(wagon) }
-  is_in_the_way = @has_move_left_on(track)
-  if @has_ready_train_on(track_name) or (is_in_the_way and @is_crew_at_work()) {
-    fail Refusal.track_in_use
-  }
-
-  yard = @yard.with_arrival(track, wagons)
-  leaves_no_plan = @work is none or is_in_the_way
-  if leaves_no_plan and @first_to_take_wagon(yard) is some(taken) { fail taken }
+  if @has_ready_train_on(track_name) { fail Refusal.track_in_use }
+  if drops_plan and @is_crew_at_work() { fail Refusal.track_in_use }
+  yard = @yard.with_arrival(track, wagons)  // This fails if they don't fit.
+  if @train_that_would_take_wagon(yard, drops_plan) is some(refusal) { fail refusal }
 
   @yard = yard
   @revision += 1
-  if is_in_the_way { @work = none }
+  if drops_plan { @work = none }
   if edit @work is some(work) { work.plan.arrive(track, wagons, work.done) }
 }
 
-// Returns the first train that's shown with a taken wagon, and is ready in `yard` with no plan.
-fn Shift.first_to_take_wagon(self, yard: Yard) -> WouldTakeWagon? {
-  claim (result is not none) == any at, train in @trains {
-    @standings()[at].has_wagon_taken()
-      and train.stands_in(yard)
-      and not train.is_copy_of_any(@trains[..at])
-  }
+// Returns the first train that's shown with a taken wagon, and would be ready if an arrival left
+// `yard`. There's none if the plan is kept, since no status changes then.
+fn Shift.train_that_would_take_wagon(self, yard: Yard, drops_plan: Bool) -> WouldTakeWagon? {
+  claim (result is not none)
+    == ((@work is none or drops_plan) and any at, train in @trains {
+      @standings()[at].has_wagon_taken()
+        and train.stands_in(yard)
+        and not train.is_copy_of_any(@trains[..at])
+    })
 
+  if @work is not none and not drops_plan { return none }
   after = Shift { yard, trains: @trains }.standings()
   for at, standing in @standings() {
     if after[at].status is not :ready { continue }
