@@ -34,8 +34,6 @@ None.
 ## Other rules
 
 - A track's capacity and the locomotive's limit are counts of wagons.
-- The dispatcher chooses each train's track. A train stands complete when that track holds its
-  wagons, in the listed order, and no others.
 - Wagon numbers and names are compared exactly, so "101" and "101 " are two wagons.
 - Recording the whole yard is for corrections, and isn't registered. A wagon that's left out is gone,
   so a locomotive or a track that's sent with no `wagons` is emptied.
@@ -47,16 +45,14 @@ None.
 - A second train for the same track is planned once the first has left or is off the list.
 - Trains are assembled in the list's order, but in a tight yard a plan may borrow the track of one
   that it assembled, which is then ready after a later one. It never borrows a ready train's track.
-- A plan ends with wagons on the locomotive only if there was no room for them at the start, so a
-  train that would leave others nowhere to stand isn't planned.
-- A new plan carries over the latest one's remaining moves, and then tries the trains that it left
-  out, in the yard as those moves leave it. To plan afresh, upload the list again. A train that only
-  happens to stand complete at a stop isn't ready, unless those moves are then given up and it passes
-  the check.
+- A plan ends with wagons on the locomotive only if there was no room for them at the start.
+- A new plan tries the left-out trains in the yard as the carried-over moves leave it. To plan afresh,
+  upload the list again. A train that only happens to stand complete at a stop isn't ready, unless
+  those moves are then given up and it passes the check.
 - A train that passes the check, and stands complete once the carried-over moves are made, is left
   standing. So its track isn't lent as room, even to an earlier train.
-- If a remaining move uses a track in `keep_off`, all of them are given up, and the plan starts from
-  the yard as it is. If that would lose a train its plan, those that have one are assembled first.
+- If starting afresh for `keep_off` would lose a train its plan, those that have one are assembled
+  first.
 - A train that passes the check, and stands complete on a track in `keep_off`, needs no move. So it's
   planned and ready.
 - `POST /plans` refuses a body of the wrong form first, as one with an unknown field is. Then come
